@@ -1,0 +1,69 @@
+// Checks the caller's cases, and splits them by outcome.
+
+part of cutoffs
+
+// Why some cases were refused. A case's index counts from 0.
+pub type Problem =
+  | sizes_differ(scores: Size, outcomes: Size)
+  | score_is_nan(index: Size)
+  | no_positives
+  | no_negatives
+
+Problem is Shown {
+  fn text(self) -> Text {
+    match self {
+      :sizes_differ(scores, outcomes) => "there are {scores.with_noun("score", "scores")} for {outcomes.with_noun("outcome", "outcomes")}"
+      :score_is_nan(index) => "the score at index {index} is NaN"
+      :no_positives => "no case is positive"
+      :no_negatives => "no case is negative"
+    }
+  }
+}
+
+fn check_cases(scores: [F64], outcomes: [Bool]) fails Problem {
+  claim succeeds == can_be_swept(scores, outcomes)
+
+  if scores.size != outcomes.size { fail :sizes_differ(scores.size, outcomes.size) }
+
+  // A NaN is neither above nor below any cutoff. An infinite score, such as a log of odds, is.
+  if scores.find_where(score => score.is_nan()) is some(index) { fail :score_is_nan(index) }
+
+  // Recall would be 0/0 without a positive case, as would the false alarm rate without a negative.
+  if not outcomes.has(true) { fail :no_positives }
+  if not outcomes.has(false) { fail :no_negatives }
+}
+
+// Returns the scores of the cases that have this outcome, in the order of the cases.
+fn select_scores(scores: [F64], outcomes: [Bool], outcome: Bool) -> List<F64> {
+  require scores.size == outcomes.size
+  claim identical(result, scores_with(scores, outcomes, outcome))
+  claim result.size == outcomes.count(each => each == outcome)
+  claim if has_no_nan(scores) { has_no_nan(result) }
+
+  var selected = List<F64>()
+  for index, score in scores {
+    invariant identical(selected, scores_with(scores[..index], outcomes, outcome))
+    invariant selected.size == outcomes[..index].count(each => each == outcome)
+    invariant if has_no_nan(scores) { has_no_nan(selected) }
+
+    if outcomes[index] == outcome { selected.push(score) }
+  }
+
+  selected
+}
+
+pub spec fn can_be_swept(scores: [F64], outcomes: [Bool]) -> Bool {
+  scores.size == outcomes.size and has_no_nan(scores) and outcomes.has(true) and outcomes.has(false)
+}
+
+pub spec fn has_no_nan(scores: [F64]) -> Bool {
+  every score in scores { not score.is_nan() }
+}
+
+// The scores of the cases that have this outcome.
+pub spec fn scores_with(scores: [F64], outcomes: [Bool], outcome: Bool) -> [F64] {
+  if scores.size == 0 { return [] }
+  last = scores.size - 1
+  earlier = scores_with(scores[..last], outcomes, outcome)
+  if outcomes.get(last) == outcome { earlier + [scores[last]] } else { earlier }
+}

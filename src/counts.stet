@@ -1,0 +1,35 @@
+// A cutoff, and the four counts that it leads to.
+
+part of cutoffs
+
+// The line between yes and no. `above_all` flags nothing, not even an infinite score.
+pub type Cutoff = above_all | at_least(F64)
+
+// Says whether a case with this score gets a yes. A NaN never does.
+pub fn Cutoff.flags(self, score: F64) -> Bool {
+  match self {
+    :above_all => false
+    :at_least(lowest) => score >= lowest
+  }
+}
+
+pub data Counts {
+  hits: Size,                // Positive cases that are flagged.
+  misses: Size,              // Positive cases that aren't.
+  false_alarms: Size,        // Negative cases that are flagged.
+  correct_rejections: Size,  // Negative cases that aren't.
+} where hits + misses > 0 and false_alarms + correct_rejections > 0
+
+pub data Row { cutoff: Cutoff, counts: Counts }
+
+// Whether these are the counts that you'd get by trying the cutoff on each score.
+pub spec fn Counts.are_true(self, cutoff: Cutoff, positives: [F64], negatives: [F64]) -> Bool {
+  @hits == flagged_among(positives, cutoff)
+    and @false_alarms == flagged_among(negatives, cutoff)
+    and @hits + @misses == positives.size
+    and @false_alarms + @correct_rejections == negatives.size
+}
+
+pub spec fn flagged_among(scores: [F64], cutoff: Cutoff) -> Int {
+  scores.count(score => cutoff.flags(score))
+}

@@ -1,0 +1,57 @@
+// Cases for the tests, and slow, obvious answers that call none of the package's code.
+
+import cutoffs { Counts, Cutoff }
+
+// There are few of these so that generated cases often tie, and most are awkward.
+pub table Level | score: F64 {
+  lowest        | -F64.infinity()
+  low           | -2.5
+  minus_zero    | -0.0
+  zero          | 0.0
+  one           | 1.0
+  just_over_one | 1.0 + F64.epsilon()
+  huge          | F64.max_value()
+  highest       | F64.infinity()
+}
+
+pub data Cases { scores: List<F64>, outcomes: List<Bool> }
+
+// Makes cases that have both outcomes.
+pub fn Cases.of(positive: Level, negative: Level, others: [(Level, Bool)]) -> Cases {
+  all = others + [(positive, true), (negative, false)]
+  Cases { scores: all.map(case => case.0.score), outcomes: all.map(case => case.1) }
+}
+
+// Six cases, with a tie between a positive and a negative at 0.6.
+pub fn six_cases() -> Cases {
+  Cases {
+    scores: [0.6, 0.9, 0.1, 0.6, 0.8, 0.3],
+    outcomes: [true, true, false, false, false, true],
+  }
+}
+
+pub fn Cases.counts_at(self, cutoff: Cutoff) -> Counts {
+  var hits = 0, misses = 0, false_alarms = 0, correct_rejections = 0
+  for index, score in @scores {
+    is_flagged = cutoff is :at_least(lowest) and lowest <= score
+    match (@outcomes[index], is_flagged) {
+      (true, true) => hits += 1
+      (true, false) => misses += 1
+      (false, true) => false_alarms += 1
+      (false, false) => correct_rejections += 1
+    }
+  }
+
+  Counts { hits, misses, false_alarms, correct_rejections }
+}
+
+// Every distinct cutoff, from the strictest down.
+pub fn Cases.cutoffs(self) -> List<Cutoff> {
+  var distinct = List<F64>()
+  for score in @scores {
+    if not distinct.any(seen => seen == score) { distinct.push(score) }
+  }
+
+  distinct.sort_with((a, b) => a > b)
+  [Cutoff.above_all] + distinct.map(score => Cutoff.at_least(score))
+}

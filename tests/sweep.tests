@@ -1,0 +1,66 @@
+import cutoffs { Cutoff, Problem, Row, Sweep }
+import ./model { Cases, Level, six_cases }
+
+fn summary(row: Row) -> (Cutoff, Int, Int) {
+  (row.cutoff, row.counts.hits, row.counts.false_alarms)
+}
+
+fn expect_true_rows(cases: Cases) {
+  expected = cases.cutoffs().map(cutoff => Row { cutoff, counts: cases.counts_at(cutoff) })
+  expect Sweep.new(cases.scores, cases.outcomes).rows == expected
+}
+
+test "there's a row for flagging nothing, and one for each distinct score" {
+  cases = six_cases()
+  expect Sweep.new(cases.scores, cases.outcomes).rows.map(summary) == [
+    (:above_all, 0, 0),
+    (:at_least(0.9), 1, 0),
+    (:at_least(0.8), 1, 1),
+    (:at_least(0.6), 2, 2),
+    (:at_least(0.3), 3, 2),
+    (:at_least(0.1), 3, 3),
+  ]
+}
+
+test "the two zeros are one score" {
+  rows = Sweep.new([0.0, -0.0], [true, false]).rows
+  expect rows.map(summary) == [(:above_all, 0, 0), (:at_least(0.0), 1, 1)]
+}
+
+test "a cutoff flags its own score and higher ones" {
+  expect Cutoff.at_least(0.5).flags(0.5) and Cutoff.at_least(0.5).flags(0.6)
+  expect not Cutoff.at_least(0.5).flags(0.4) and not Cutoff.at_least(0.5).flags(F64.nan())
+  expect not Cutoff.above_all.flags(F64.infinity())
+}
+
+test "the rows match the model's when many scores tie" (
+  positive: Level,
+  negative: Level,
+  others: List<(Level, Bool)>,
+) {
+  expect_true_rows(Cases.of(positive, negative, others))
+}
+
+test "any floats are swept, or refused for the right reason" (all: List<(F64, Bool)>) {
+  cases = Cases { scores: all.map(case => case.0), outcomes: all.map(case => case.1) }
+  if cases.scores.find_where(score => score != score) is some(index) {
+    expect Sweep.new(cases.scores, cases.outcomes) fails :score_is_nan(at) and at == index
+  } else if cases.outcomes.all(outcome => not outcome) {
+    expect Sweep.new(cases.scores, cases.outcomes) fails :no_positives
+  } else if cases.outcomes.all(outcome => outcome) {
+    expect Sweep.new(cases.scores, cases.outcomes) fails :no_negatives
+  } else {
+    expect_true_rows(cases)
+  }
+}
+
+test "cases that can't be swept are refused" {
+  expect Sweep.new([0.1, 0.2], [true]) fails :sizes_differ(2, 1)
+  expect Sweep.new([0.1, F64.nan()], [true, false]) fails :score_is_nan(1)
+  expect Sweep.new([], []) fails :no_positives
+  expect Sweep.new([0.1, 0.2], [false, false]) fails :no_positives
+  expect Sweep.new([0.1, 0.2], [true, true]) fails :no_negatives
+}
+
+expect "{Problem.sizes_differ(2, 1)}" == "there are 2 scores for 1 outcome"
+expect "{Problem.score_is_nan(7)}" == "the score at index 7 is NaN"

@@ -8,6 +8,7 @@ pub module
 
 must only panic explicitly
 
+import math
 import sorted/numbers
 
-part src/cases, src/counts, src/sweep
+part src/cases, src/counts, src/sweep, src/curves

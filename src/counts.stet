@@ -13,12 +13,35 @@ pub fn Cutoff.flags(self, score: F64) -> Bool {
   }
 }
 
+// Says whether this cutoff flags all that the other does.
+fn Cutoff.covers(self, other: Cutoff) -> Bool {
+  match other {
+    :above_all => true
+    :at_least(lowest) => @flags(lowest)
+  }
+}
+
 pub data Counts {
   hits: Size,                // Positive cases that are flagged.
   misses: Size,              // Positive cases that aren't.
   false_alarms: Size,        // Negative cases that are flagged.
   correct_rejections: Size,  // Negative cases that aren't.
 } where hits + misses > 0 and false_alarms + correct_rejections > 0
+
+pub fn Counts.positives(self) -> Int { @hits + @misses }
+pub fn Counts.negatives(self) -> Int { @false_alarms + @correct_rejections }
+pub fn Counts.flagged(self) -> Int { @hits + @false_alarms }
+
+// The share of positive cases that are flagged, also called sensitivity or the true positive rate.
+pub fn Counts.recall(self) -> F64 { F64(@hits) / F64(@positives()) }
+
+// The share of negative cases that are flagged, which is 1 minus the specificity.
+pub fn Counts.false_alarm_rate(self) -> F64 { F64(@false_alarms) / F64(@negatives()) }
+
+// The share of flagged cases that are positive, or none if nothing is flagged.
+pub fn Counts.precision(self) -> F64? {
+  if @flagged() == 0 { none } else { F64(@hits) / F64(@flagged()) }
+}
 
 pub data Row { cutoff: Cutoff, counts: Counts }
 

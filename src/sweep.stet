@@ -42,6 +42,20 @@ pub fn Sweep.new(scores: [F64], outcomes: [Bool]) -> Sweep fails Problem {
   Sweep { rows, positives: proof_only(given_positives), negatives: proof_only(given_negatives) }
 }
 
+// Returns the counts at any cutoff, such as one that was chosen on other cases. This takes O(log n)
+// time.
+pub fn Sweep.counts_at(self, cutoff: Cutoff) -> Counts {
+  claim result.are_true(cutoff, @positives, @negatives)
+
+  // No way to cut the scores is missing from the rows.
+  claim any row in @rows { row.counts == result }
+
+  at = @rows.partition_point(row => cutoff.covers(row.cutoff)) - 1
+  prove every score in @positives { cutoff.flags(score) == @rows[at].cutoff.flags(score) }
+  prove every score in @negatives { cutoff.flags(score) == @rows[at].cutoff.flags(score) }
+  @rows[at].counts
+}
+
 // Merges two ascending lists from their high ends. What's left of each is what isn't flagged yet.
 fn sweep_sorted(positives: [F64], negatives: [F64]) -> List<Row> {
   require positives.size > 0, negatives.size > 0

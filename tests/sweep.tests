@@ -54,6 +54,20 @@ test "any floats are swept, or refused for the right reason" (all: List<(F64, Bo
   }
 }
 
+test "any cutoff can be looked up, whether or not it's one of the scores" (
+  positive: Level,
+  negative: Level,
+  others: List<(Level, Bool)>,
+  any_score: F64,
+) {
+  cases = Cases.of(positive, negative, others)
+  sweep = Sweep.new(cases.scores, cases.outcomes)
+  expect sweep.counts_at(:above_all) == cases.counts_at(:above_all)
+  for score in Level.all.map(level => level.score) + [0.5, F64.nan(), any_score] {
+    expect sweep.counts_at(:at_least(score)) == cases.counts_at(:at_least(score))
+  }
+}
+
 test "cases that can't be swept are refused" {
   expect Sweep.new([0.1, 0.2], [true]) fails :sizes_differ(2, 1)
   expect Sweep.new([0.1, F64.nan()], [true, false]) fails :score_is_nan(1)

@@ -1,0 +1,48 @@
+import cutoffs { Counts, Sweep }
+import ./model { Cases, Level, six_cases }
+
+test "each rate divides the right two counts" {
+  counts = Counts { hits: 3, misses: 1, false_alarms: 2, correct_rejections: 8 }
+  expect counts.recall() == 0.75 and counts.false_alarm_rate() == 0.2 and counts.precision() == 0.6
+  expect Counts { hits: 0, misses: 4, false_alarms: 0, correct_rejections: 10 }.precision() is none
+}
+
+test "the ROC curve crosses a tie in one diagonal step" {
+  cases = six_cases()
+  curve = Sweep.new(cases.scores, cases.outcomes).roc_curve()
+  expect curve.map(point => (point.false_alarm_rate * 3.0, point.recall * 3.0))
+    == [(0.0, 0.0), (0.0, 1.0), (1.0, 1.0), (2.0, 2.0), (2.0, 3.0), (3.0, 3.0)]
+  expect curve.map(point => point.cutoff) == cases.cutoffs()
+}
+
+test "the precision-recall curve starts at the highest score" {
+  cases = six_cases()
+  curve = Sweep.new(cases.scores, cases.outcomes).precision_recall_curve()
+  expect curve.map(point => (point.recall * 3.0, point.precision))
+    == [(1.0, 1.0), (1.0, 0.5), (2.0, 0.5), (3.0, 0.6), (3.0, 0.5)]
+  expect curve.map(point => point.cutoff) == cases.cutoffs()[1..]
+}
+
+test "average precision is 1 for a perfect scorer, and the share of positives for a constant one" {
+  outcomes = [true, false, false, false]
+  expect Sweep.new([4.0, 3.0, 2.0, 1.0], outcomes).average_precision() == 1.0
+  expect Sweep.new([1.0, 1.0, 1.0, 1.0], outcomes).average_precision() == 0.25
+}
+
+test "average precision is the mean of the precision at each positive case's score" (
+  positive: Level,
+  negative: Level,
+  others: List<(Level, Bool)>,
+) {
+  cases = Cases.of(positive, negative, others)
+  var total = 0.0
+  for index, score in cases.scores {
+    counts = cases.counts_at(:at_least(score))
+    if cases.outcomes[index] {
+      total += F64(counts.hits) / F64(counts.hits + counts.false_alarms)
+    }
+  }
+
+  expected = total / F64(cases.outcomes.count(outcome => outcome))
+  expect Sweep.new(cases.scores, cases.outcomes).average_precision().is_near(expected, 1e-13)
+}

@@ -29,10 +29,9 @@ pub fn Sweep.precision_recall_curve(self) -> List<PrecisionRecallPoint> {
 pub fn Sweep.average_precision(self) -> F64 {
   var total = math.ExactSum.new()
   for at in 1..@rows.size {
-    counts = @rows[at].counts
     proof flags_its_own_score(@rows[at - 1].cutoff, @rows[at].cutoff, @positives, @negatives)
-    precision = counts.precision() else never
-    total.add(F64(counts.hits - @rows[at - 1].counts.hits) * precision)
+    precision = @rows[at].counts.precision() else never
+    total.add(F64(@tie_at(at).positives) * precision)
   }
 
   total.value() / F64(@rows[0].counts.positives())

@@ -56,6 +56,21 @@ pub fn Sweep.counts_at(self, cutoff: Cutoff) -> Counts {
   @rows[at].counts
 }
 
+// The numbers of cases that share one score.
+data Tie { positives: Size, negatives: Size }
+
+// Returns the cases that this row flags and the one before it doesn't.
+fn Sweep.tie_at(self, at: Int) -> Tie {
+  require 1 <= at < @rows.size
+  claim result.positives == @rows[at].counts.hits - @rows[at - 1].counts.hits
+  claim result.negatives == @rows[at].counts.false_alarms - @rows[at - 1].counts.false_alarms
+
+  proof counts_never_fall(@rows[at - 1].cutoff, @rows[at].cutoff, @positives, @negatives)
+  before = @rows[at - 1].counts
+  after = @rows[at].counts
+  Tie { positives: after.hits - before.hits, negatives: after.false_alarms - before.false_alarms }
+}
+
 // Merges two ascending lists from their high ends. What's left of each is what isn't flagged yet.
 fn sweep_sorted(positives: [F64], negatives: [F64]) -> List<Row> {
   require positives.size > 0, negatives.size > 0
@@ -156,4 +171,10 @@ proof fn order_is_ignored(
   require is_sweep_of(rows, positives, negatives)
   require is_permutation(positives, other_positives), is_permutation(negatives, other_negatives)
   claim is_sweep_of(rows, other_positives, other_negatives)
+}
+
+proof fn counts_never_fall(previous: Cutoff, next: Cutoff, positives: [F64], negatives: [F64]) {
+  require follows(previous, next, positives, negatives)
+  claim flagged_among(positives, previous) <= flagged_among(positives, next)
+  claim flagged_among(negatives, previous) <= flagged_among(negatives, next)
 }

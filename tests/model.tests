@@ -55,3 +55,25 @@ pub fn Cases.cutoffs(self) -> List<Cutoff> {
   distinct.sort_with((a, b) => a > b)
   [Cutoff.above_all] + distinct.map(score => Cutoff.at_least(score))
 }
+
+pub fn Cases.scores_with(self, outcome: Bool) -> List<F64> {
+  var selected = List<F64>()
+  for index, score in @scores {
+    if @outcomes[index] == outcome { selected.push(score) }
+  }
+
+  selected
+}
+
+// The ratings of 109 CT images, from 1 to 5, in table I of Hanley and McNeil (Radiology, 1982).
+pub fn ct_ratings() -> Cases {
+  var cases = Cases { scores: [], outcomes: [] }
+  for (outcome, tally) in [(false, [33, 6, 6, 11, 2]), (true, [3, 2, 2, 11, 33])] {
+    for index, count in tally {
+      cases.scores.grow_by(count, F64(index + 1))
+      cases.outcomes.grow_by(count, outcome)
+    }
+  }
+
+  cases
+}

@@ -31,6 +31,7 @@ pub data Counts {
 pub fn Counts.positives(self) -> Int { @hits + @misses }
 pub fn Counts.negatives(self) -> Int { @false_alarms + @correct_rejections }
 pub fn Counts.flagged(self) -> Int { @hits + @false_alarms }
+pub fn Counts.mistakes(self) -> Int { @misses + @false_alarms }
 
 // The share of positive cases that are flagged, also called sensitivity or the true positive rate.
 pub fn Counts.recall(self) -> F64 { F64(@hits) / F64(@positives()) }

@@ -1,0 +1,113 @@
+// Picks the cheapest cutoff within some limits.
+
+part of cutoffs
+
+// A cost is a whole number in any unit, such as cents, so that rounding never decides which cutoff
+// is cheapest. Check one that comes from outside with `Cost.of`.
+pub type Cost = Int where it >= 0
+
+// What one mistake of each kind costs.
+pub data Costs { miss: Cost, false_alarm: Cost }
+
+pub fn Costs.total(self, counts: Counts) -> i128 {
+  i128(@miss) * counts.misses + i128(@false_alarm) * counts.false_alarms
+}
+
+// A share, such as 0.95. Check one that comes from outside with `Rate.of`.
+pub type Rate = F64 where 0.0 <= it <= 1.0
+
+// A cutoff is permitted if it meets all of these. The defaults rule nothing out.
+pub data Limits {
+  min_recall: Rate = 0.0,
+  min_precision: Rate = 0.0,
+  max_false_alarm_rate: Rate = 1.0,
+  max_flagged: Size? = none,
+}
+
+// A limit is compared with the rate as `Counts` reports it. So 4 hits out of 5 meet a `min_recall`
+// of 0.8, though the float 0.8 is a little over 4/5. Flagging nothing meets any `min_precision`.
+pub fn Limits.permits(self, counts: Counts) -> Bool {
+  claim result == is_within(counts, self)
+
+  if @max_flagged is some(most) and counts.flagged() > most { return false }
+  if counts.precision() is some(precision) and precision < @min_precision { return false }
+  counts.recall() >= @min_recall and counts.false_alarm_rate() <= @max_false_alarm_rate
+}
+
+pub data Choice { cutoff: Cutoff, counts: Counts, cost: i128 }
+
+// Returns the permitted cutoff whose mistakes cost least on these cases, or none if the limits rule
+// out every cutoff. Of those that cost the same, it takes the one with the fewest mistakes, and
+// then the one that flags the fewest cases.
+pub fn Sweep.cheapest(self, costs: Costs, limits: Limits = Limits {}) -> Choice? {
+  // The choice is permitted, and its counts and its cost are true.
+  claim if result is some(choice) {
+    choice.counts.are_true(choice.cutoff, @positives, @negatives)
+      and is_within(choice.counts, limits)
+      and choice.cost == cost_of(choice.counts, costs)
+  }
+
+  // If any cutoff is permitted, there's a choice, and it costs no more.
+  claim every cutoff: Cutoff {
+    other = @counts_at(cutoff)
+    if is_within(other, limits) {
+      result is some(choice) and choice.cost <= cost_of(other, costs)
+    }
+  }
+
+  // No mistake is needless, even one that costs nothing.
+  claim every cutoff: Cutoff {
+    other = @counts_at(cutoff)
+    if is_within(other, limits) and result is some(choice) {
+      not is_plainly_better(other, choice.counts)
+    }
+  }
+
+  var best: Choice? = none
+  for at, row in @rows {
+    invariant if best is some(choice) {
+      choice.counts.are_true(choice.cutoff, @positives, @negatives)
+        and is_within(choice.counts, limits)
+        and choice.cost == cost_of(choice.counts, costs)
+    }
+
+    invariant every i in 0..at {
+      if is_within(@rows[i].counts, limits) {
+        best is some(choice)
+          and choice.cost <= cost_of(@rows[i].counts, costs)
+          and (choice.cost < cost_of(@rows[i].counts, costs)
+            or choice.counts.mistakes() <= @rows[i].counts.mistakes())
+      }
+    }
+
+    if not limits.permits(row.counts) { continue }
+    candidate = Choice { cutoff: row.cutoff, counts: row.counts, cost: costs.total(row.counts) }
+    if best is some(leader) and not candidate.beats(leader) { continue }
+    best = candidate
+  }
+
+  best
+}
+
+fn Choice.beats(self, other: Choice) -> Bool {
+  (@cost, @counts.mistakes()) < (other.cost, other.counts.mistakes())
+}
+
+pub spec fn cost_of(counts: Counts, costs: Costs) -> Int {
+  counts.misses * costs.miss + counts.false_alarms * costs.false_alarm
+}
+
+pub spec fn is_within(counts: Counts, limits: Limits) -> Bool {
+  flagged = counts.hits + counts.false_alarms
+  negatives = counts.false_alarms + counts.correct_rejections
+  F64(counts.hits) / F64(counts.hits + counts.misses) >= limits.min_recall
+    and F64(counts.false_alarms) / F64(negatives) <= limits.max_false_alarm_rate
+    and (flagged == 0 or F64(counts.hits) / F64(flagged) >= limits.min_precision)
+    and flagged <= (limits.max_flagged else flagged)
+}
+
+// Whether `a` has fewer mistakes of one kind than `b`, and no more of the other.
+pub spec fn is_plainly_better(a: Counts, b: Counts) -> Bool {
+  (a.misses < b.misses and a.false_alarms <= b.false_alarms)
+    or (a.false_alarms < b.false_alarms and a.misses <= b.misses)
+}

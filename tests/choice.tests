@@ -1,0 +1,106 @@
+import cutoffs { Choice, Cost, Costs, Counts, Cutoff, Limits, Rate, Sweep }
+import ./model { Cases, Level, six_cases }
+
+fn chosen(costs: Costs, limits: Limits = Limits {}) -> Cutoff? {
+  cases = six_cases()
+  Sweep.new(cases.scores, cases.outcomes).cheapest(costs, limits)?.cutoff
+}
+
+const dear_misses = Costs { miss: 10, false_alarm: 1 }
+const dear_alarms = Costs { miss: 1, false_alarm: 10 }
+
+test "the dearer mistake is the one that's avoided" {
+  expect chosen(dear_misses) == :at_least(0.3)
+  expect chosen(dear_alarms) == :at_least(0.9)
+}
+
+test "flagging nothing or everything can be cheapest" {
+  backward = Sweep.new([1.0, 2.0], [true, false])
+  expect backward.cheapest(dear_alarms)?.cutoff == :above_all
+  expect backward.cheapest(dear_misses)?.cutoff == :at_least(1.0)
+}
+
+test "each limit moves the choice" {
+  expect chosen(dear_alarms, Limits { min_recall: 0.5 }) == :at_least(0.3)
+  expect chosen(dear_misses, Limits { min_precision: 0.7 }) == :at_least(0.9)
+  expect chosen(dear_misses, Limits { max_false_alarm_rate: 0.5 }) == :at_least(0.9)
+  expect chosen(dear_misses, Limits { max_flagged: 4 }) == :at_least(0.6)
+}
+
+test "a tie isn't split to fill the room that's left" {
+  expect chosen(dear_misses, Limits { max_flagged: 3 }) == :at_least(0.9)
+}
+
+test "limits that no cutoff meets give no choice" {
+  expect chosen(dear_misses, Limits { min_recall: 1.0, max_flagged: 4 }) is none
+}
+
+test "a rate that's right on its limit is permitted" {
+  counts = Counts { hits: 4, misses: 1, false_alarms: 6, correct_rejections: 14 }
+  limits = Limits {
+    min_recall: 0.8,
+    min_precision: 0.4,
+    max_false_alarm_rate: 0.3,
+    max_flagged: 10,
+  }
+
+  expect limits.permits(counts)
+}
+
+test "flagging nothing meets a floor on precision" {
+  backward = Sweep.new([1.0, 2.0], [true, false])
+  expect backward.cheapest(dear_misses, Limits { min_precision: 0.9 })?.cutoff == :above_all
+}
+
+test "equal costs go to the fewest mistakes, and then to the fewest flagged" {
+  expect chosen(Costs { miss: 0, false_alarm: 1 }) == :at_least(0.9)
+  expect chosen(Costs { miss: 1, false_alarm: 1 }) == :at_least(0.9)
+}
+
+test "the largest costs are told apart by a difference of 1" {
+  most = Int.max_value()
+  cases = six_cases()
+  sweep = Sweep.new(cases.scores, cases.outcomes)
+  choice = sweep.cheapest(Costs { miss: most, false_alarm: most - 1 })
+  expect choice?.cutoff == :at_least(0.3) and choice?.cost == 2 * i128(most - 1)
+}
+
+expect Cost.of(-1) is none and Rate.of(95.0) is none and Rate.of(F64.nan()) is none
+
+type Tenths = Int where 0 <= it <= 10
+type Small = Int where 0 <= it <= 4
+
+test "the choice is what trying every cutoff in whole numbers gives" (
+  positive: Level,
+  negative: Level,
+  others: List<(Level, Bool)>,
+  miss: Small,
+  false_alarm: Small,
+  recall: Tenths,
+  precision: Tenths,
+  specificity: Tenths,
+  max_flagged: u8?,
+) {
+  cases = Cases.of(positive, negative, others)
+  var permitted = List<Choice>()
+  for cutoff in cases.cutoffs() {
+    counts = cases.counts_at(cutoff)
+    Counts { hits, misses, false_alarms, correct_rejections } = counts
+    if 10 * hits < recall * (hits + misses) { continue }
+    if 10 * hits < precision * (hits + false_alarms) { continue }
+    if 10 * correct_rejections < specificity * (false_alarms + correct_rejections) { continue }
+    if max_flagged is some(most) and hits + false_alarms > most { continue }
+    permitted.push(Choice { cutoff, counts, cost: miss * misses + false_alarm * false_alarms })
+  }
+
+  permitted.sort_by(choice => (choice.cost, choice.counts.misses + choice.counts.false_alarms))
+  limits = Limits {
+    min_recall: F64(recall) / 10.0,
+    min_precision: F64(precision) / 10.0,
+    max_false_alarm_rate: F64(10 - specificity) / 10.0,
+    max_flagged: max_flagged.map(most => Size(most)),
+  }
+
+  sweep = Sweep.new(cases.scores, cases.outcomes)
+  expect sweep.cheapest(Costs { miss, false_alarm }, limits) == permitted.first()
+}

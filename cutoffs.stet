@@ -11,4 +11,4 @@ must only panic explicitly
 import math
 import sorted/numbers
 
-part src/cases, src/counts, src/sweep, src/curves, src/area, src/choice
+part src/cases, src/counts, src/sweep, src/curves, src/area, src/choice, src/normal, src/delong

@@ -5,10 +5,13 @@ part of cutoffs
 // A pair is one positive case and one negative case. The area is exactly
 // (ordered_pairs + tied_pairs / 2) / pairs.
 pub data Area {
-  ordered_pairs: i128,  // Those in which the positive case has the higher score.
-  tied_pairs: i128,
-  pairs: i128,
+  ordered_pairs: PairCount,  // Those in which the positive case has the higher score.
+  tied_pairs: PairCount,
+  pairs: PairCount,
 }
+
+// This has room for the product of any two sizes.
+pub type PairCount = i128 where 0 <= it <= 1 << 112
 
 // Returns the area as a float. It's the nearest one to the fraction for up to 134 million cases
 // (2^52 pairs), and within a few units in the last place after that.
@@ -38,7 +41,9 @@ pub fn Sweep.area(self) -> Area {
     tied_pairs += i128(tie.positives) * tie.negatives
   }
 
-  Area { ordered_pairs, tied_pairs, pairs: i128(totals.misses) * totals.correct_rejections }
+  pairs = i128(totals.misses) * totals.correct_rejections
+  prove ordered_pairs + tied_pairs <= pairs
+  Area { ordered_pairs, tied_pairs, pairs }
 }
 
 // The pairs whose positive case is flagged by the cutoff.

@@ -8,14 +8,19 @@ pub type Problem =
   | score_is_nan(index: Size)
   | no_positives
   | no_negatives
+  | too_few_cases(positives: Size, negatives: Size)
 
 Problem is Shown {
   fn text(self) -> Text {
     match self {
-      :sizes_differ(scores, outcomes) => "there are {scores.with_noun("score", "scores")} for {outcomes.with_noun("outcome", "outcomes")}"
+      :sizes_differ(scores, outcomes) =>
+        "the numbers of scores ({scores}) and outcomes ({outcomes}) differ"
       :score_is_nan(index) => "the score at index {index} is NaN"
       :no_positives => "no case is positive"
       :no_negatives => "no case is negative"
+      :too_few_cases(positives, negatives) => {
+        "two cases of each outcome are needed, not {positives} positive and {negatives} negative"
+      }
     }
   }
 }

@@ -77,3 +77,30 @@ pub fn ct_ratings() -> Cases {
 
   cases
 }
+
+// DeLong's covariance of two scorers' areas, by the paper's formulas. Pass one scorer twice for its
+// variance.
+pub fn covariance(a: Cases, b: Cases) -> F64 {
+  var total = 0.0
+  for outcome in [true, false] {
+    xs = a.components(outcome)
+    ys = b.components(outcome)
+    products = List.filled_by(xs.size, i => (xs[i] - mean(xs)) * (ys[i] - mean(ys)))
+    total += mean(products) / F64(xs.size - 1)
+  }
+
+  total
+}
+
+// For each case that has this outcome, the share of its pairs that are correctly ordered.
+fn Cases.components(self, outcome: Bool) -> List<F64> {
+  @scores_with(outcome).map(own => mean(@scores_with(not outcome).map(other => {
+    if own == other { 0.5 } else if (own > other) == outcome { 1.0 } else { 0.0 }
+  })))
+}
+
+fn mean(xs: [F64]) -> F64 {
+  var total = 0.0
+  for x in xs { total += x }
+  total / F64(xs.size)
+}

@@ -76,5 +76,5 @@ test "cases that can't be swept are refused" {
   expect Sweep.new([0.1, 0.2], [true, true]) fails :no_negatives
 }
 
-expect "{Problem.sizes_differ(2, 1)}" == "there are 2 scores for 1 outcome"
+expect "{Problem.sizes_differ(2, 1)}" == "the numbers of scores (2) and outcomes (1) differ"
 expect "{Problem.score_is_nan(7)}" == "the score at index 7 is NaN"

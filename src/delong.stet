@@ -1,0 +1,90 @@
+// The area's uncertainty, by DeLong, DeLong and Clarke-Pearson (Biometrics, 1988).
+//
+// Each case has a placement, which is how many cases of the other outcome it's correctly ordered
+// with. It's counted in halves here, 2 for an ordered pair and 1 for a tie, so that it's a whole
+// number. The variance of the area comes from how far the placements spread within each outcome.
+
+part of cutoffs
+
+// `low` and `high` are the ends of the confidence interval.
+pub data Estimate { value: F64, standard_error: F64, low: F64, high: F64 }
+
+// Returns the area with its standard error and its confidence interval, which stops at 0 and 1. The
+// interval rests on a normal approximation, so it's too narrow for a few cases or an area near 1.
+// This fails with `:too_few_cases` unless there are two cases of each outcome.
+pub fn Sweep.estimate_area(self, confidence: Confidence = 0.95) -> Estimate fails Problem {
+  claim succeeds == (@positives.size >= 2 and @negatives.size >= 2)
+
+  totals = @rows[0].counts
+  if totals.positives() < 2 or totals.negatives() < 2 {
+    fail :too_few_cases(totals.misses, totals.correct_rejections)
+  }
+
+  area = @area()
+  var positives = Spread.new(totals.misses, area.halves())
+  var negatives = Spread.new(totals.correct_rejections, area.halves())
+  for at in 1..@rows.size {
+    tie = @tie_at(at)
+    positives.add(@placement_at(at, true), tie.positives)
+    negatives.add(@placement_at(at, false), tie.negatives)
+  }
+
+  Estimate.around(area.value(), standard_error(positives, negatives), confidence, lowest: 0.0)
+}
+
+// `lowest` is the least that the true value can be. The most is always 1.
+fn Estimate.around(
+  value: F64,
+  standard_error: F64,
+  confidence: Confidence,
+  lowest: F64,
+) -> Estimate {
+  margin = critical_value(confidence) * standard_error
+  Estimate {
+    value,
+    standard_error,
+    low: max(value - margin, lowest),
+    high: min(value + margin, 1.0),
+  }
+}
+
+// Returns the placement of a case that has this outcome, and is first flagged by this row.
+fn Sweep.placement_at(self, at: Int, outcome: Bool) -> Int {
+  require 1 <= at < @rows.size
+
+  before = @rows[at - 1].counts
+  after = @rows[at].counts
+  if outcome {
+    before.correct_rejections + after.correct_rejections
+  } else {
+    before.hits + after.hits
+  }
+}
+
+// Returns the sum of the placements of either outcome's cases.
+fn Area.halves(self) -> Halves { 2 * @ordered_pairs + @tied_pairs }
+
+// No list is long enough for a sum of placements to leave this range.
+type Halves = i128 where -(1 << 120) <= it <= 1 << 120
+
+// How far the placements of one outcome's cases are from their mean, which is `total / size`.
+type Spread { size: Size, total: Halves, squares: math.ExactSum }
+
+fn Spread.new(size: Size, total: Halves) -> Spread {
+  Spread { size, total, squares: math.ExactSum.new() }
+}
+
+fn Spread.add(edit self, placement: Int, cases: Size) {
+  // Scaling by `size` keeps the subtraction in whole numbers. So no digits cancel, and placements
+  // that are all the same have a spread of exactly 0.
+  deviation = F64(i128(placement) * @size - @total)
+  @squares.add(F64(cases) * deviation * deviation)
+}
+
+// Returns the variance of `total`, which is `size` times the placements' sample variance.
+fn Spread.variance(self) -> F64 { @squares.value() / (F64(@size) * F64(@size - 1)) }
+
+fn standard_error(positives: Spread, negatives: Spread) -> F64 {
+  all_halves = 2.0 * F64(positives.size) * F64(negatives.size)
+  (positives.variance() + negatives.variance()).sqrt() / all_halves
+}

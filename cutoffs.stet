@@ -11,4 +11,12 @@ must only panic explicitly
 import math
 import sorted/numbers
 
-part src/cases, src/counts, src/sweep, src/curves, src/area, src/choice, src/normal, src/delong
+part src/cases
+part src/counts
+part src/sweep
+part src/curves
+part src/area
+part src/choice
+part src/normal
+part src/delong
+part src/comparison

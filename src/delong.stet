@@ -48,8 +48,11 @@ fn Estimate.around(
   }
 }
 
+// This has room for twice any size.
+type Placement = Int where 0 <= it <= 1 << 57
+
 // Returns the placement of a case that has this outcome, and is first flagged by this row.
-fn Sweep.placement_at(self, at: Int, outcome: Bool) -> Int {
+fn Sweep.placement_at(self, at: Int, outcome: Bool) -> Placement {
   require 1 <= at < @rows.size
 
   before = @rows[at - 1].counts

@@ -1,0 +1,162 @@
+// DeLong's paired test of two scorers on the same cases.
+
+part of cutoffs
+
+pub data Comparison {
+  first: Estimate,
+  second: Estimate,
+
+  // The first area minus the second. Its interval stops at -1 and 1.
+  difference: Estimate,
+
+  // The difference in standard errors, and its two-sided p-value. Equal areas give 0 and 1. Both
+  // are none if the areas differ and the standard error is 0, since the test then has nothing to go
+  // by.
+  z: F64?,
+  p_value: F64?,
+}
+
+// Compares the areas of two scorers, where `first[i]`, `second[i]` and `outcomes[i]` belong to the
+// same case. The scorers needn't share a scale. This fails as `Sweep.new` and `estimate_area` do,
+// and takes O(n log n) time.
+pub fn compare(
+  first: [F64],
+  second: [F64],
+  outcomes: [Bool],
+  confidence: Confidence = 0.95,
+) -> Comparison fails Problem {
+  claim succeeds
+    == (can_be_swept(first, outcomes)
+      and can_be_swept(second, outcomes)
+      and outcomes.count(outcome => outcome) >= 2
+      and outcomes.count(outcome => not outcome) >= 2)
+
+  a = Scorer.new(first, outcomes, confidence)
+  b = Scorer.new(second, outcomes, confidence)
+
+  // The spread of the differences gives var(a) + var(b) - 2 cov(a, b), without the digits that this
+  // subtraction would lose for two scorers that are nearly alike.
+  lead = a.area.halves() - b.area.halves()
+  error = standard_error(
+    spread_of_differences(a.positive_placements, b.positive_placements, lead),
+    spread_of_differences(a.negative_placements, b.negative_placements, lead),
+  )
+
+  difference = Estimate.around(F64(lead) / F64(2 * a.area.pairs), error, confidence, lowest: -1.0)
+  z: F64? = if lead == 0 { 0.0 } else if error == 0.0 { none } else { difference.value / error }
+  Comparison { first: a.estimate, second: b.estimate, difference, z, p_value: z.map(two_tails) }
+}
+
+// What a comparison needs of one scorer. Keeping just this frees its sweep before the next is made.
+type Scorer {
+  area: Area,
+  estimate: Estimate,
+  positive_placements: List<Placement>,
+  negative_placements: List<Placement>,
+}
+
+fn Scorer.new(scores: [F64], outcomes: [Bool], confidence: Confidence) -> Scorer fails Problem {
+  sweep = Sweep.new(scores, outcomes)
+  Scorer {
+    area: sweep.area(),
+    estimate: sweep.estimate_area(confidence),
+    positive_placements: sweep.placements(select_scores(scores, outcomes, true), true),
+    negative_placements: sweep.placements(select_scores(scores, outcomes, false), false),
+  }
+}
+
+// Returns the placement of each case that has this outcome, in the order of `scores`.
+fn Sweep.placements(self, scores: [F64], outcome: Bool) -> List<Placement> {
+  proved require identical(scores, if outcome { @positives } else { @negatives })
+  claim result.size == scores.size
+  claim every i, score in scores {
+    result[i] == placement_of(score, outcome, @positives, @negatives)
+  }
+
+  // Going through the rows in order is much faster than searching them for each case.
+  var placements = List.filled(scores.size, Placement(0)), at = 1
+  ranking = rank(scores)
+  for position, case in ranking {
+    invariant placements.size == scores.size and 1 <= at < @rows.size
+    invariant every later in ranking[position..] { not @rows[at - 1].cutoff.flags(later.score) }
+    invariant every done in ranking[..position] {
+      placements[done.index] == placement_of(done.score, outcome, @positives, @negatives)
+    }
+
+    while not @rows[at].cutoff.flags(case.score) {
+      invariant 1 <= at < @rows.size and not @rows[at - 1].cutoff.flags(case.score)
+      decreases @rows.size - at
+
+      at += 1
+    }
+
+    prove @rows[at].cutoff is :at_least(lowest) and lowest == case.score
+    proof placement_from_counts(
+      @rows[at - 1].cutoff,
+      @rows[at].cutoff,
+      case.score,
+      @positives,
+      @negatives,
+    )
+    placements[case.index] = @placement_at(at, outcome)
+  }
+
+  placements
+}
+
+data Ranked { score: F64, index: Size }
+
+// Returns each score with its index, highest first.
+fn rank(scores: [F64]) -> List<Ranked> {
+  proved require has_no_nan(scores)
+  claim every case in result {
+    case.index < scores.size and identical(case.score, scores[case.index])
+  }
+
+  claim every index in 0..scores.size {
+    any case in result { case.index == index }
+  }
+
+  claim every j in 0..result.size {
+    every i in 0..j { result[i].score >= result[j].score }
+  }
+
+  var ranking = List.filled_by(scores.size, index => Ranked { score: scores[index], index })
+  spec unsorted = ranking
+  prove every index in 0..scores.size { unsorted[index].index == index }
+  ranking.sort_by(case => -case.score)
+  ranking
+}
+
+fn spread_of_differences(first: [Placement], second: [Placement], total: Halves) -> Spread {
+  require first.size == second.size
+
+  var spread = Spread.new(first.size, total)
+  for i in 0..first.size { spread.add(first[i] - second[i], 1) }
+  spread
+}
+
+// A case's placement, from trying it against each case of the other outcome.
+spec fn placement_of(score: F64, outcome: Bool, positives: [F64], negatives: [F64]) -> Int {
+  if outcome {
+    2 * negatives.count(n => score > n) + negatives.count(n => score == n)
+  } else {
+    2 * positives.count(p => p > score) + positives.count(p => p == score)
+  }
+}
+
+proof fn placement_from_counts(
+  previous: Cutoff,
+  next: Cutoff,
+  score: F64,
+  positives: [F64],
+  negatives: [F64],
+) {
+  require has_no_nan(positives), has_no_nan(negatives)
+  require follows(previous, next, positives, negatives)
+  require next is :at_least(lowest) and lowest == score
+  claim placement_of(score, true, positives, negatives)
+    == 2 * negatives.size - flagged_among(negatives, previous) - flagged_among(negatives, next)
+  claim placement_of(score, false, positives, negatives)
+    == flagged_among(positives, previous) + flagged_among(positives, next)
+}

@@ -1,0 +1,70 @@
+import cutoffs { Sweep, compare }
+import ./model { Cases, Level, covariance, ct_ratings }
+
+// These answers were worked out in Python, with exact fractions and the paper's covariance matrix.
+test "two scorers on different scales" {
+  outcomes = List.filled(6, true) + List.filled(8, false)
+  first = [0.95, 0.9, 0.7, 0.7, 0.55, 0.3, 0.7, 0.6, 0.4, 0.35, 0.3, 0.2, 0.1, 0.05]
+  second = [80, 45, 62, 30, 45, 50, 45, 70, 20, 55, 10, 30, 35, 15].map(score => F64(score))
+  comparison = compare(first, second, outcomes)
+  expect comparison.first.value == 27.0 / 32.0 and comparison.second.value == 71.0 / 96.0
+  expect comparison.difference.value == 10.0 / 96.0
+  expect comparison.difference.standard_error.is_near(0.14848774734337886, 1e-15)
+  expect comparison.difference.low.is_near(-0.18686397027183899, 1e-15)
+  expect comparison.difference.high.is_near(0.39519730360517236, 1e-15)
+  expect comparison.z is some(z) and z.is_near(0.7015169165828922, 1e-15)
+  expect comparison.p_value is some(p) and p.is_near(0.4829804812472567, 1e-15)
+}
+
+test "rescaling a scorer makes no difference" {
+  cases = ct_ratings()
+  comparison = compare(cases.scores, cases.scores.map(score => score.exp()), cases.outcomes)
+  expect comparison.difference.value == 0.0 and comparison.difference.standard_error == 0.0
+  expect comparison.z == 0.0 and comparison.p_value == 1.0
+}
+
+test "a difference with no spread has no p-value" {
+  comparison = compare([4.0, 3.0, 2.0, 1.0], [0.0; 4], [true, true, false, false])
+  expect comparison.difference.value == 0.5 and comparison.difference.standard_error == 0.0
+  expect comparison.z is none and comparison.p_value is none
+}
+
+test "a tiny p-value isn't rounded to 0" {
+  cases = ct_ratings()
+  comparison = compare(cases.scores, cases.scores.map(score => -score), cases.outcomes)
+  expect comparison.p_value is some(p) and 1e-38 < p < 1e-36  // z is 12.8.
+}
+
+test "both scorers' cases are checked" {
+  good = [1.0, 2.0, 3.0, 4.0]
+  outcomes = [true, false, true, false]
+  expect compare(good[..3], good, outcomes) fails :sizes_differ(3, 4)
+  expect compare(good, good[..3], outcomes) fails :sizes_differ(3, 4)
+  expect compare(good, [1.0, 2.0, F64.nan(), 4.0], outcomes) fails :score_is_nan(2)
+  expect compare(good, good, [true, false, false, false]) fails :too_few_cases(1, 3)
+}
+
+test "a comparison is what the paper's formulas give, whichever scorer is first" (
+  four: [(Level, Level); 4],
+  others: List<(Level, Level, Bool)>,
+) {
+  all = others + List.filled_by(4, i => (four[i].0, four[i].1, i % 2 == 0))
+  outcomes = all.map(case => case.2)
+  a = Cases { scores: all.map(case => case.0.score), outcomes }
+  b = Cases { scores: all.map(case => case.1.score), outcomes }
+  comparison = compare(a.scores, b.scores, outcomes, 0.9)
+  expect comparison.first == Sweep.new(a.scores, outcomes).estimate_area(0.9)
+  expect comparison.second == Sweep.new(b.scores, outcomes).estimate_area(0.9)
+
+  difference = comparison.difference
+  variance = covariance(a, a) + covariance(b, b) - 2.0 * covariance(a, b)
+  margin = 1.6448536269514726 * difference.standard_error
+  expect difference.value.is_near(comparison.first.value - comparison.second.value, 1e-15)
+  expect difference.standard_error.powi(2).is_near(variance, 1e-14)
+  expect difference.low.is_near(max(difference.value - margin, -1.0), 1e-14)
+  expect difference.high.is_near(min(difference.value + margin, 1.0), 1e-14)
+  if comparison.p_value is some(p) { expect 0.0 <= p <= 1.0 }
+
+  swapped = compare(b.scores, a.scores, outcomes, 0.9)
+  expect swapped.z == comparison.z.map(z => -z) and swapped.p_value == comparison.p_value
+}

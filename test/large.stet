@@ -1,0 +1,44 @@
+// Runs every call on millions of shuffled cases whose answers are known in closed form.
+//
+// The scores are 0, 1, 2 and so on, and the odd ones are positive. So the k-th positive case beats
+// k negative ones.
+
+import cutoffs { Area, Costs, Limits, Sweep }
+import random
+
+const half = 1_000_000
+
+data Wrong { what: Text }
+
+fn check(what: Str, is_right: Bool) {
+  if not is_right { fail Wrong { what } }
+}
+
+fn is_close(actual: F64, expected: F64) -> Bool { actual.is_near(expected, expected * 1e-12) }
+
+fn main() {
+  var order = List.filled_by(2 * half, i => i), rng = random.new(1)
+  rng.shuffle(edit order)
+  scores = order.map(i => F64(i))
+  outcomes = order.map(i => i % 2 == 1)
+
+  sweep = Sweep.new(scores, outcomes)
+  check("ROC curve", sweep.roc_curve().size == 2 * half + 1)
+  check("precision-recall curve", sweep.precision_recall_curve().size == 2 * half)
+  check("average precision", sweep.average_precision().is_near(0.5, 1e-5))
+  check("counts", sweep.counts_at(:at_least(F64(half) - 0.5)).hits == half / 2)
+
+  area = Area { ordered_pairs: half * (half + 1) / 2, tied_pairs: 0, pairs: half * half }
+  check("area", sweep.area() == area)
+  variance = F64(half + 1) / F64(6 * half * half)
+  check("standard error", is_close(sweep.estimate_area().standard_error, variance.sqrt()))
+
+  choice = sweep.cheapest(Costs { miss: 3, false_alarm: 1 }, Limits { max_flagged: 1000 })
+  check("choice", choice?.counts.flagged() == 999 and choice?.cost == 3 * (half - 500) + 499)
+
+  // This scorer gets one more pair wrong. Subtracting a covariance would lose the whole difference.
+  nearly_alike = scores.map(score => if score == 1.0 { -1.0 } else { score })
+  comparison = cutoffs.compare(scores, nearly_alike, outcomes)
+  check("difference", is_close(comparison.difference.value, 1.0 / F64(half * half)))
+  check("z", comparison.z is some(z) and is_close(z, F64(0.5).sqrt()))
+}

@@ -16,3 +16,13 @@ The spec leaves these open. Each has the answer that the package gives today.
 5. I'm only told that no cutoff is within my limits when that's so.
 6. The uncertainty and the comparison are DeLong's, and pair each case with itself.
 7. Data that can't give an answer is refused with the reason. No case is dropped, and no answer is NaN.
+
+## Other rules
+- 0.0 and -0.0 are the same score.
+- A cutoff is always one of the given scores, or `:above_all`, and never a point between two scores.
+- No cutoff flags a NaN, and a cutoff at NaN flags nothing.
+- An area below 0.5 is reported as it is. The scorer's direction is never guessed.
+- A limit is compared with the rate as the package reports it, so 4 hits out of 5 meet a `min_recall` of 0.8.
+- An area's interval stops at 0 and 1, and a difference's at -1 and 1. A standard error of 0 gives an interval of one point.
+- Two scorers with equal areas get a z of 0 and a p-value of 1, even if the standard error is 0.
+- `compare` checks the first scorer before the second, and its `Problem` doesn't say which one was at fault.

@@ -56,7 +56,7 @@ For all inputs:
 - The area's counts of ordered, tied and all pairs are exactly what trying every pair gives.
 - The chosen cutoff is within the limits, its counts and cost are true, and no cutoff within the limits costs less. Nor does one have fewer mistakes of one kind and no more of the other. You only get none if no cutoff is within the limits.
 - Cases are refused exactly when they're bad, as listed above.
-- No index, sum or conversion inside the package can panic.
+- No index, sum or conversion inside the package can panic, and `Sweep.new` and `compare` always end.
 
 ## What's only tested
 - The floats: the rates, both curves' points, `value()` and average precision.

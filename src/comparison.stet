@@ -25,6 +25,7 @@ pub fn compare(
   outcomes: [Bool],
   confidence: Confidence = 0.95,
 ) -> Comparison fails Problem {
+  claim terminates
   claim succeeds
     == (can_be_swept(first, outcomes)
       and can_be_swept(second, outcomes)

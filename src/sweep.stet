@@ -16,6 +16,7 @@ pub type Sweep {
 // Sweeps the cases, where `scores[i]` and `outcomes[i]` belong to the same one. They can be in any
 // order. This takes O(n log n) time.
 pub fn Sweep.new(scores: [F64], outcomes: [Bool]) -> Sweep fails Problem {
+  claim terminates
   claim succeeds == can_be_swept(scores, outcomes)
   claim if succeeds {
     identical(result.positives, scores_with(scores, outcomes, true))

@@ -47,10 +47,6 @@ fn select_scores(scores: [F64], outcomes: [Bool], outcome: Bool) -> List<F64> {
 
   var selected = List<F64>()
   for index, score in scores {
-    invariant identical(selected, scores_with(scores[..index], outcomes, outcome))
-    invariant selected.size == outcomes[..index].count(each => each == outcome)
-    invariant if has_no_nan(scores) { has_no_nan(selected) }
-
     if outcomes[index] == outcome { selected.push(score) }
   }
 

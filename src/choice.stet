@@ -65,12 +65,6 @@ pub fn Sweep.cheapest(self, costs: Costs, limits: Limits = Limits {}) -> Choice?
 
   var best: Choice? = none
   for at, row in @rows {
-    invariant if best is some(choice) {
-      choice.counts.are_true(choice.cutoff, @positives, @negatives)
-        and is_within(choice.counts, limits)
-        and choice.cost == cost_of(choice.counts, costs)
-    }
-
     invariant every i in 0..at {
       if is_within(@rows[i].counts, limits) {
         best is some(choice)

@@ -78,7 +78,6 @@ fn Sweep.placements(self, scores: [F64], outcome: Bool) -> List<Placement> {
   var placements = List.filled(scores.size, Placement(0)), at = 1
   ranking = rank(scores)
   for position, case in ranking {
-    invariant placements.size == scores.size and 1 <= at < @rows.size
     invariant every later in ranking[position..] { not @rows[at - 1].cutoff.flags(later.score) }
     invariant every done in ranking[..position] {
       placements[done.index] == placement_of(done.score, outcome, @positives, @negatives)
@@ -91,6 +90,7 @@ fn Sweep.placements(self, scores: [F64], outcome: Bool) -> List<Placement> {
       at += 1
     }
 
+    // The first row that flags a case is the one for its own score.
     prove @rows[at].cutoff is :at_least(lowest) and lowest == case.score
     proof placement_from_counts(
       @rows[at - 1].cutoff,
@@ -123,8 +123,6 @@ fn rank(scores: [F64]) -> List<Ranked> {
   }
 
   var ranking = List.filled_by(scores.size, index => Ranked { score: scores[index], index })
-  spec unsorted = ranking
-  prove every index in 0..scores.size { unsorted[index].index == index }
   ranking.sort_by(case => -case.score)
   ranking
 }

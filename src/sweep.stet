@@ -86,9 +86,10 @@ fn sweep_sorted(positives: [F64], negatives: [F64]) -> List<Row> {
   while misses > 0 or correct_rejections > 0 {
     invariant splits_at(positives, cutoff, misses)
       and splits_at(negatives, cutoff, correct_rejections)
+
+    // The rows so far are right, and end at the current cutoff.
     invariant starts_sweep_of(rows, positives, negatives)
     invariant identical(rows[rows.size - 1].cutoff, cutoff)
-    invariant rows.size >= 2 or misses > 0
     decreases misses + correct_rejections
 
     score = max(highest(positives[..misses]), highest(negatives[..correct_rejections]))

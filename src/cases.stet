@@ -27,6 +27,7 @@ Problem is Shown {
 
 fn check_cases(scores: [F64], outcomes: [Bool]) fails Problem {
   claim succeeds == can_be_swept(scores, outcomes)
+  claim if fails problem { is_first_problem(problem, scores, outcomes) }
 
   if scores.size != outcomes.size { fail :sizes_differ(scores.size, outcomes.size) }
 
@@ -55,6 +56,31 @@ fn select_scores(scores: [F64], outcomes: [Bool], outcome: Bool) -> List<F64> {
 
 pub spec fn can_be_swept(scores: [F64], outcomes: [Bool]) -> Bool {
   scores.size == outcomes.size and has_no_nan(scores) and outcomes.has(true) and outcomes.has(false)
+}
+
+// Whether the cases have this problem, and none that comes before it in `Problem`.
+pub spec fn is_first_problem(problem: Problem, scores: [F64], outcomes: [Bool]) -> Bool {
+  is_usable = scores.size == outcomes.size and has_no_nan(scores)
+  positives = outcomes.count(outcome => outcome)
+  negatives = outcomes.count(outcome => not outcome)
+  match problem {
+    :sizes_differ(a, b) => a == scores.size and b == outcomes.size and a != b
+    :score_is_nan(index) => {
+      index < scores.size == outcomes.size
+        and scores[index].is_nan()
+        and has_no_nan(scores[..index])
+    }
+    :no_positives => is_usable and positives == 0
+    :no_negatives => is_usable and positives > 0 and negatives == 0
+    :too_few_cases(p, n) => is_usable and p == positives and n == negatives and min(p, n) == 1
+  }
+}
+
+// Whether there are enough good cases to estimate a variance.
+pub spec fn can_be_estimated(scores: [F64], outcomes: [Bool]) -> Bool {
+  can_be_swept(scores, outcomes)
+    and outcomes.count(outcome => outcome) >= 2
+    and outcomes.count(outcome => not outcome) >= 2
 }
 
 pub spec fn has_no_nan(scores: [F64]) -> Bool {

@@ -26,11 +26,16 @@ pub fn compare(
   confidence: Confidence = 0.95,
 ) -> Comparison fails Problem {
   claim terminates
-  claim succeeds
-    == (can_be_swept(first, outcomes)
-      and can_be_swept(second, outcomes)
-      and outcomes.count(outcome => outcome) >= 2
-      and outcomes.count(outcome => not outcome) >= 2)
+  claim succeeds == (can_be_estimated(first, outcomes) and can_be_estimated(second, outcomes))
+
+  // The second scorer is only blamed if nothing is wrong with the first.
+  claim if fails problem {
+    is_first_problem(
+      problem,
+      if can_be_estimated(first, outcomes) { second } else { first },
+      outcomes,
+    )
+  }
 
   a = Scorer.new(first, outcomes, confidence)
   b = Scorer.new(second, outcomes, confidence)

@@ -14,6 +14,9 @@ pub data Estimate { value: F64, standard_error: F64, low: F64, high: F64 }
 // This fails with `:too_few_cases` unless there are two cases of each outcome.
 pub fn Sweep.estimate_area(self, confidence: Confidence = 0.95) -> Estimate fails Problem {
   claim succeeds == (@positives.size >= 2 and @negatives.size >= 2)
+  claim if fails problem {
+    problem is :too_few_cases(p, n) and p == @positives.size and n == @negatives.size
+  }
 
   totals = @rows[0].counts
   if totals.positives() < 2 or totals.negatives() < 2 {

@@ -18,6 +18,7 @@ pub type Sweep {
 pub fn Sweep.new(scores: [F64], outcomes: [Bool]) -> Sweep fails Problem {
   claim terminates
   claim succeeds == can_be_swept(scores, outcomes)
+  claim if fails problem { is_first_problem(problem, scores, outcomes) }
   claim if succeeds {
     identical(result.positives, scores_with(scores, outcomes, true))
       and identical(result.negatives, scores_with(scores, outcomes, false))

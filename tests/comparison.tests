@@ -44,6 +44,15 @@ test "both scorers' cases are checked" {
   expect compare(good, good, [true, false, false, false]) fails :too_few_cases(1, 3)
 }
 
+test "when both scorers have a problem, it's the first one's that's reported" {
+  nan = F64.nan()
+  outcomes = [true, false, true, false]
+  expect compare([1.0; 3], [1.0; 5], outcomes) fails :sizes_differ(3, 4)
+  expect compare([1.0, 2.0, 3.0, nan], [nan; 4], outcomes) fails :score_is_nan(3)
+  expect compare([1.0, nan, 3.0, 4.0], [1.0; 5], outcomes) fails :score_is_nan(1)
+  expect compare([1.0; 4], [nan; 4], [true, false, false, false]) fails :too_few_cases(1, 3)
+}
+
 test "a comparison is what the paper's formulas give, whichever scorer is first" (
   four: [(Level, Level); 4],
   others: List<(Level, Level, Bool)>,

@@ -76,5 +76,15 @@ test "cases that can't be swept are refused" {
   expect Sweep.new([0.1, 0.2], [true, true]) fails :no_negatives
 }
 
+test "of several problems, the sizes come first, then the first NaN, then the outcomes" {
+  expect Sweep.new([F64.nan()], []) fails :sizes_differ(1, 0)
+  expect Sweep.new([0.1, F64.nan(), F64.nan()], [true; 3]) fails :score_is_nan(1)
+}
+
 expect "{Problem.sizes_differ(2, 1)}" == "the numbers of scores (2) and outcomes (1) differ"
 expect "{Problem.score_is_nan(7)}" == "the score at index 7 is NaN"
+expect "{Problem.no_positives}" == "no case is positive"
+expect "{Problem.no_negatives}" == "no case is negative"
+
+expect "{Problem.too_few_cases(1, 3)}"
+  == "two cases of each outcome are needed, not 1 positive and 3 negative"

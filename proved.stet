@@ -1,7 +1,7 @@
 // Laws that start from the caller's own lists, so that they don't rest on how a Sweep describes
 // its cases. This file is only here for its proofs, and users can't import it.
 
-import ./cutoffs { Cutoff, Sweep }
+import ./cutoffs { Costs, Counts, Cutoff, Limits, Sweep }
 
 // No cutoff separates tied scores, or flags a case while it passes over a higher one.
 pub proof fn ties_stay_together(cutoff: Cutoff, a: F64, b: F64) {
@@ -25,6 +25,18 @@ pub proof fn every_case_is_counted(scores: [F64], outcomes: [Bool], lowest: F64)
     selection_keeps_counts(scores, outcomes, true, lowest, scores.size)
     selection_keeps_counts(scores, outcomes, false, lowest, scores.size)
   }
+}
+
+// A limit that the caller leaves out rules nothing out.
+pub proof fn default_limits_permit_everything(counts: Counts) { claim Limits {}.permits(counts) }
+
+// A caller who sets no limits is never denied the cheapest cutoff.
+pub proof fn no_limits_give_the_cheapest(sweep: Sweep, costs: Costs, cutoff: Cutoff) {
+  spec other = sweep.counts_at(cutoff)
+  claim sweep.cheapest(costs) is some(choice)
+    and choice.cost <= other.misses * costs.miss + other.false_alarms * costs.false_alarm
+
+  default_limits_permit_everything(other)
 }
 
 proof fn selection_keeps_counts(

@@ -63,19 +63,47 @@ pub fn Sweep.cheapest(self, costs: Costs, limits: Limits = Limits {}) -> Choice?
     }
   }
 
+  // The cutoff is `:above_all` or one of the scores.
+  claim if result is some(choice) {
+    any row in @rows { identical(row.cutoff, choice.cutoff) }
+  }
+
+  // Equal costs go to the fewest mistakes, and then to the fewest flagged.
+  claim every cutoff: Cutoff {
+    other = @counts_at(cutoff)
+    if is_within(other, limits) and result is some(choice) {
+      is_no_worse(choice.counts, other, costs)
+    }
+  }
+
   var best: Choice? = none
   for at, row in @rows {
     invariant every i in 0..at {
       if is_within(@rows[i].counts, limits) {
-        best is some(choice)
-          and choice.cost <= cost_of(@rows[i].counts, costs)
-          and (choice.cost < cost_of(@rows[i].counts, costs)
-            or choice.counts.mistakes() <= @rows[i].counts.mistakes())
+        best is some(choice) and is_no_worse(choice.counts, @rows[i].counts, costs)
       }
+    }
+
+    invariant if best is some(choice) {
+      at > 0 and choice.counts.flagged() <= @rows[at - 1].counts.flagged()
+    }
+
+    if at > 0 {
+      proof counts_never_fall(@rows[at - 1].cutoff, row.cutoff, @positives, @negatives)
     }
 
     if not limits.permits(row.counts) { continue }
     candidate = Choice { cutoff: row.cutoff, counts: row.counts, cost: costs.total(row.counts) }
+
+    // A later row flags no fewer cases, so it has to win on cost or mistakes.
+    prove if best is some(leader) {
+      if candidate.beats(leader) {
+        is_no_worse(row.counts, leader.counts, costs)
+      } else {
+        is_no_worse(leader.counts, row.counts, costs)
+      }
+    }
+
     if best is some(leader) and not candidate.beats(leader) { continue }
     best = candidate
   }
@@ -98,6 +126,12 @@ pub spec fn is_within(counts: Counts, limits: Limits) -> Bool {
     and F64(counts.false_alarms) / F64(negatives) <= limits.max_false_alarm_rate
     and (flagged == 0 or F64(counts.hits) / F64(flagged) >= limits.min_precision)
     and flagged <= (limits.max_flagged else flagged)
+}
+
+// Whether `a` is as good as `b` by cost, then by mistakes, and then by how many cases it flags.
+pub spec fn is_no_worse(a: Counts, b: Counts, costs: Costs) -> Bool {
+  (cost_of(a, costs), a.misses + a.false_alarms, a.hits + a.false_alarms)
+    <= (cost_of(b, costs), b.misses + b.false_alarms, b.hits + b.false_alarms)
 }
 
 // Whether `a` has fewer mistakes of one kind than `b`, and no more of the other.

@@ -27,6 +27,19 @@ test "each limit moves the choice" {
   expect chosen(dear_misses, Limits { max_flagged: 4 }) == :at_least(0.6)
 }
 
+test "with no limits, a rare positive is worth any number of false alarms that cost less" {
+  outcomes = List.filled(1000, false) + [true]
+  sweep = Sweep.new(List.filled(1000, 2.0) + [1.0], outcomes)
+  expect sweep.cheapest(Costs { miss: 1001, false_alarm: 1 })?.cutoff == :at_least(1.0)
+  expect sweep.cheapest(Costs { miss: 999, false_alarm: 1 })?.cutoff == :above_all
+}
+
+test "the default limits permit the worst rates and the most flagged" {
+  most = 1 << 56
+  hits = each(0, 1, most)
+  expect Limits {}.permits(Counts { hits, misses: most, false_alarms: most, correct_rejections: 0 })
+}
+
 test "a tie isn't split to fill the room that's left" {
   expect chosen(dear_misses, Limits { max_flagged: 3 }) == :at_least(0.9)
 }

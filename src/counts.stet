@@ -34,13 +34,27 @@ pub fn Counts.flagged(self) -> Int { @hits + @false_alarms }
 pub fn Counts.mistakes(self) -> Int { @misses + @false_alarms }
 
 // The share of positive cases that are flagged, also called sensitivity or the true positive rate.
-pub fn Counts.recall(self) -> F64 { F64(@hits) / F64(@positives()) }
+pub fn Counts.recall(self) -> F64 {
+  claim result == F64(@hits) / F64(@hits + @misses)
+  claim 0.0 <= result <= 1.0
+
+  F64(@hits) / F64(@positives())
+}
 
 // The share of negative cases that are flagged, which is 1 minus the specificity.
-pub fn Counts.false_alarm_rate(self) -> F64 { F64(@false_alarms) / F64(@negatives()) }
+pub fn Counts.false_alarm_rate(self) -> F64 {
+  claim result == F64(@false_alarms) / F64(@false_alarms + @correct_rejections)
+  claim 0.0 <= result <= 1.0
+
+  F64(@false_alarms) / F64(@negatives())
+}
 
 // The share of flagged cases that are positive, or none if nothing is flagged.
 pub fn Counts.precision(self) -> F64? {
+  claim (result is none) == (@hits + @false_alarms == 0)
+  claim if result is some(share) { share == F64(@hits) / F64(@hits + @false_alarms) }
+  claim if result is some(share) { 0.0 <= share <= 1.0 }
+
   if @flagged() == 0 { none } else { F64(@hits) / F64(@flagged()) }
 }
 

@@ -15,7 +15,15 @@ pub type PairCount = i128 where 0 <= it <= 1 << 112
 
 // Returns the area as a float. It's the nearest one to the fraction for up to 134 million cases
 // (2^52 pairs), and within a few units in the last place after that.
-pub fn Area.value(self) -> F64 { (F64(@ordered_pairs) + F64(@tied_pairs) / 2.0) / F64(@pairs) }
+pub fn Area.value(self) -> F64 {
+  // A float holds both numbers exactly up to that size, so only the division rounds.
+  claim identical(result, F64(2 * @ordered_pairs + @tied_pairs) / F64(2 * @pairs))
+
+  // The prover only follows a conversion to a float from up to 64 bits.
+  claim if @ordered_pairs + @tied_pairs <= @pairs and 0 < @pairs <= 1 << 60 { 0.0 <= result <= 1.0 }
+
+  F64(@halves()) / F64(2 * @pairs)
+}
 
 // Returns the area under the ROC curve. One below 0.5 means that the scorer tends to put negative
 // cases higher, and is never turned around.

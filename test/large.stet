@@ -30,6 +30,7 @@ fn main() {
 
   area = Area { ordered_pairs: half * (half + 1) / 2, tied_pairs: 0, pairs: half * half }
   check("area", sweep.area() == area)
+  check("area's value", sweep.area().value() == F64(half + 1) / F64(2 * half))
   variance = F64(half + 1) / F64(6 * half * half)
   check("standard error", is_close(sweep.estimate_area().standard_error, variance.sqrt()))
 

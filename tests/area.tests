@@ -1,4 +1,5 @@
 import cutoffs { Area, Sweep }
+import random
 import ./model { Cases, Level, ct_ratings, six_cases }
 
 fn area_of(cases: Cases) -> Area { Sweep.new(cases.scores, cases.outcomes).area() }
@@ -17,6 +18,46 @@ test "a perfect scorer gets 1, a constant one a half and a backward one 0" {
 
 test "Hanley and McNeil's ratings have the area that they give" {
   expect area_of(ct_ratings()).value().to_fixed(3) == "0.893"
+}
+
+// Says, in whole numbers, whether no float is nearer to this fraction, which is from 0 to 1.
+fn is_nearest(value: F64, numerator: i128, denominator: i128) -> Bool {
+  if numerator == 0 or value <= 0.0 { return numerator == 0 and value == 0.0 }
+
+  // The value is `digits / 2^shift`.
+  digits = i128(value.bits() % (1 << 52)) + (1 << 52)
+  shift = 1075 - Int(value.bits() >> 52)
+  excess = digits * denominator - (numerator << shift)
+
+  // Floats are twice as dense just below a power of two.
+  if digits == 1 << 52 and excess > 0 { return 4 * excess <= denominator }
+  2 * excess.abs() <= denominator
+}
+
+expect is_nearest(1.0 / 3.0, 1, 3) and not is_nearest(1.0 / 3.0 + F64.epsilon() / 4.0, 1, 3)
+
+test "the value is the nearest float to the fraction, up to 2^52 pairs" (seed: u64) {
+  var rng = random.new(seed)
+  for bits in 0..=52 {
+    pairs = (1 << bits) - rng.below(1 << bits)
+    ordered_pairs = rng.below(pairs + 1)
+    tied_pairs = rng.below(pairs - ordered_pairs + 1)
+    value = Area { ordered_pairs, tied_pairs, pairs }.value()
+    expect is_nearest(value, 2 * ordered_pairs + tied_pairs, 2 * pairs)
+  }
+}
+
+test "one wrong pair or one tie in 2^52 pairs still shows" {
+  pairs: i128 = 1 << 52
+  expect Area { ordered_pairs: pairs - 1, tied_pairs: 0, pairs }.value() == 1.0 - F64.epsilon()
+  expect Area { ordered_pairs: pairs - 1, tied_pairs: 1, pairs }.value()
+    == 1.0 - F64.epsilon() / 2.0
+}
+
+test "past 2^52 pairs, the value is within a few units in the last place" {
+  scale = (i128(1) << each(50..=108)) - 1
+  area = Area { ordered_pairs: 5 * scale, tied_pairs: scale, pairs: 9 * scale }
+  expect area.value().is_near(11.0 / 18.0, F64.epsilon())
 }
 
 test "the area is what trying every pair gives, and is the area under the curve" (

@@ -37,6 +37,36 @@ pub fn compare(
     )
   }
 
+  // Each scorer gets the estimate that it would get alone.
+  claim if succeeds {
+    identical(result.first, Sweep.new(first, outcomes).estimate_area(confidence))
+      and identical(result.second, Sweep.new(second, outcomes).estimate_area(confidence))
+  }
+
+  // The areas are subtracted as whole numbers.
+  spec exact_lead = halves_of(first, outcomes) - halves_of(second, outcomes)
+  spec pairs = outcomes.count(outcome => outcome) * outcomes.count(outcome => not outcome)
+  claim if succeeds {
+    identical(result.difference.value, F64(exact_lead) / F64(2 * pairs))
+  }
+
+  claim if succeeds { result.difference.has_interval(confidence, lowest: -1.0) }
+
+  // However small the standard error is, only 0 leaves the test without an answer.
+  claim if succeeds {
+    Estimate { value, standard_error: spread, .. } = result.difference
+    if exact_lead == 0 {
+      result.z == 0.0 and result.p_value == 1.0
+    } else if spread == 0.0 {
+      result.z is none and result.p_value is none
+    } else {
+      result.z is some(ratio)
+        and identical(ratio, value / spread)
+        and result.p_value is some(p)
+        and identical(p, (ratio.abs() / F64(2.0).sqrt()).erfc())
+    }
+  }
+
   a = Scorer.new(first, outcomes, confidence)
   b = Scorer.new(second, outcomes, confidence)
 
@@ -138,6 +168,14 @@ fn spread_of_differences(first: [Placement], second: [Placement], total: Halves)
   var spread = Spread.new(first.size, total)
   for i in 0..first.size { spread.add(first[i] - second[i], 1) }
   spread
+}
+
+// Tries every pair of cases, and counts 2 for one that's correctly ordered and 1 for a tie.
+pub spec fn halves_of(scores: [F64], outcomes: [Bool]) -> Int {
+  positives = scores_with(scores, outcomes, true)
+  negatives = scores_with(scores, outcomes, false)
+  2 * positives.sum(p => negatives.count(n => p > n))
+    + positives.sum(p => negatives.count(n => p == n))
 }
 
 // A case's placement, from trying it against each case of the other outcome.

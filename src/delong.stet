@@ -18,6 +18,9 @@ pub fn Sweep.estimate_area(self, confidence: Confidence = 0.95) -> Estimate fail
     problem is :too_few_cases(p, n) and p == @positives.size and n == @negatives.size
   }
 
+  claim if succeeds { identical(result.value, @area().value()) }
+  claim if succeeds { result.has_interval(confidence, lowest: 0.0) }
+
   totals = @rows[0].counts
   if totals.positives() < 2 or totals.negatives() < 2 {
     fail :too_few_cases(totals.misses, totals.correct_rejections)
@@ -49,6 +52,13 @@ fn Estimate.around(
     low: max(value - margin, lowest),
     high: min(value + margin, 1.0),
   }
+}
+
+// Whether the interval reaches the critical value's number of standard errors on each side, and
+// stops at `lowest` and 1.
+pub spec fn Estimate.has_interval(self, confidence: Confidence, lowest: F64) -> Bool {
+  reach = critical_value(confidence) * @standard_error
+  identical(@low, max(@value - reach, lowest)) and identical(@high, min(@value + reach, 1.0))
 }
 
 // This has room for twice any size.

@@ -6,7 +6,7 @@
 import cutoffs { Area, Costs, Limits, Sweep }
 import random
 
-const half = 1_000_000
+const half = 5_000_000
 
 data Wrong { what: Text }
 
@@ -41,5 +41,10 @@ fn main() {
   nearly_alike = scores.map(score => if score == 1.0 { -1.0 } else { score })
   comparison = cutoffs.compare(scores, nearly_alike, outcomes)
   check("difference", is_close(comparison.difference.value, 1.0 / F64(half * half)))
+
+  // A standard error of under 1e-13 isn't 0, so the test still has an answer.
+  error = F64(2.0).sqrt() / F64(half * half)
+  check("difference's standard error", is_close(comparison.difference.standard_error, error))
   check("z", comparison.z is some(z) and is_close(z, F64(0.5).sqrt()))
+  check("p-value", comparison.p_value is some(p) and is_close(p, 0.4795001221869535))  // erfc(1/2)
 }

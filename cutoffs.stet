@@ -20,3 +20,4 @@ part src/choice
 part src/normal
 part src/delong
 part src/comparison
+part src/variance

@@ -52,6 +52,11 @@ pub fn compare(
 
   claim if succeeds { result.difference.has_interval(confidence, lowest: -1.0) }
 
+  // Each case is paired with itself.
+  claim if succeeds {
+    identical(result.difference.standard_error, paired_error(first, second, outcomes))
+  }
+
   // However small the standard error is, only 0 leaves the test without an answer.
   claim if succeeds {
     Estimate { value, standard_error: spread, .. } = result.difference
@@ -73,6 +78,9 @@ pub fn compare(
   // The spread of the differences gives var(a) + var(b) - 2 cov(a, b), without the digits that this
   // subtraction would lose for two scorers that are nearly alike.
   lead = a.area.halves() - b.area.halves()
+  proof cases_pair_up(first, second, outcomes, true, a.positive_placements, b.positive_placements)
+  proof cases_pair_up(first, second, outcomes, false, a.negative_placements, b.negative_placements)
+  prove lead == exact_lead
   error = standard_error(
     spread_of_differences(a.positive_placements, b.positive_placements, lead),
     spread_of_differences(a.negative_placements, b.negative_placements, lead),
@@ -165,9 +173,24 @@ fn rank(scores: [F64]) -> List<Ranked> {
 fn spread_of_differences(first: [Placement], second: [Placement], total: Halves) -> Spread {
   require first.size == second.size
 
+  spec squares = differences(first, second).map(value => square_of(value, 1, first.size, total))
+  claim result.size == first.size and identical(result.squares, sum_of(squares))
+
   var spread = Spread.new(first.size, total)
-  for i in 0..first.size { spread.add(first[i] - second[i], 1) }
+  for i in 0..first.size {
+    invariant spread.size == first.size and spread.total == total
+    invariant identical(spread.squares, sum_of(squares[..i]))
+
+    spread.add(first[i] - second[i], 1)
+  }
+
   spread
+}
+
+spec fn differences(first: [Placement], second: [Placement]) -> [Int] {
+  require first.size == second.size
+
+  range_list(0, first.size).map(i => first[i] - second[i])
 }
 
 // Tries every pair of cases, and counts 2 for one that's correctly ordered and 1 for a tie.
@@ -179,7 +202,7 @@ pub spec fn halves_of(scores: [F64], outcomes: [Bool]) -> Int {
 }
 
 // A case's placement, from trying it against each case of the other outcome.
-spec fn placement_of(score: F64, outcome: Bool, positives: [F64], negatives: [F64]) -> Int {
+pub spec fn placement_of(score: F64, outcome: Bool, positives: [F64], negatives: [F64]) -> Int {
   if outcome {
     2 * negatives.count(n => score > n) + negatives.count(n => score == n)
   } else {

@@ -21,6 +21,15 @@ pub fn Sweep.estimate_area(self, confidence: Confidence = 0.95) -> Estimate fail
   claim if succeeds { identical(result.value, @area().value()) }
   claim if succeeds { result.has_interval(confidence, lowest: 0.0) }
 
+  spec of_positives = squares_by_score(@rows[1..], true, @positives, @negatives)
+  spec of_negatives = squares_by_score(@rows[1..], false, @positives, @negatives)
+  claim if succeeds {
+    identical(
+      result.standard_error,
+      error_of(of_positives, @positives.size, of_negatives, @negatives.size),
+    )
+  }
+
   totals = @rows[0].counts
   if totals.positives() < 2 or totals.negatives() < 2 {
     fail :too_few_cases(totals.misses, totals.correct_rejections)
@@ -29,7 +38,14 @@ pub fn Sweep.estimate_area(self, confidence: Confidence = 0.95) -> Estimate fail
   area = @area()
   var positives = Spread.new(totals.misses, area.halves())
   var negatives = Spread.new(totals.correct_rejections, area.halves())
+  proof placements_add_up(@positives, @negatives)
   for at in 1..@rows.size {
+    invariant positives.size == @positives.size and positives.total == area.halves()
+    invariant negatives.size == @negatives.size and negatives.total == area.halves()
+    invariant identical(positives.squares, sum_of(of_positives[..at - 1]))
+    invariant identical(negatives.squares, sum_of(of_negatives[..at - 1]))
+
+    proof square_from_counts(@rows[at - 1], @rows[at], @positives, @negatives)
     tie = @tie_at(at)
     positives.add(@placement_at(at, true), tie.positives)
     negatives.add(@placement_at(at, false), tie.negatives)

@@ -45,6 +45,28 @@ pub spec fn squares_of(values: [Int]) -> [F64] {
   values.map(value => square_of(value, 1, values.size, values.sum()))
 }
 
+// For each row, the squared distances from the mean placement of the cases that have its score and
+// this outcome.
+pub spec fn squares_by_score(
+  rows: [Row],
+  outcome: Bool,
+  positives: [F64],
+  negatives: [F64],
+) -> [F64] {
+  rows.map(row => square_at(row.cutoff, outcome, positives, negatives))
+}
+
+pub spec fn square_at(cutoff: Cutoff, outcome: Bool, positives: [F64], negatives: [F64]) -> F64 {
+  :at_least(score) = cutoff else return 0.0
+  own = if outcome { positives } else { negatives }
+  square_of(
+    placement_of(score, outcome, positives, negatives),
+    own.count(each => each == score),
+    own.size,
+    own.sum(each => placement_of(each, outcome, positives, negatives)),
+  )
+}
+
 // The squared distance of a value from the mean `total / size`, for each of the cases that have it.
 // The distance is multiplied by `size`, which makes it a whole number.
 pub spec fn square_of(value: Int, cases: Int, size: Int, total: Int) -> F64 {
@@ -90,6 +112,33 @@ proof fn placements_add_up(positives: [F64], negatives: [F64]) {
     p => placement_of(p, true, positives, negatives),
     n => placement_of(n, false, positives, negatives),
   )
+}
+
+// Two neighboring rows give the placement of a score's cases, and how many of them there are.
+proof fn square_from_counts(before: Row, after: Row, positives: [F64], negatives: [F64]) {
+  require has_no_nan(positives), has_no_nan(negatives)
+  require follows(before.cutoff, after.cutoff, positives, negatives)
+  require before.counts.are_true(before.cutoff, positives, negatives)
+  require after.counts.are_true(after.cutoff, positives, negatives)
+
+  spec a = before.counts
+  spec b = after.counts
+  spec halves = 2 * positives.sum(p => negatives.count(n => p > n))
+    + positives.sum(p => negatives.count(n => p == n))
+  claim identical(
+    square_at(after.cutoff, true, positives, negatives),
+    square_of(a.correct_rejections + b.correct_rejections, b.hits - a.hits, positives.size, halves),
+  )
+  claim identical(
+    square_at(after.cutoff, false, positives, negatives),
+    square_of(a.hits + b.hits, b.false_alarms - a.false_alarms, negatives.size, halves),
+  )
+
+  :at_least(score) = after.cutoff else return
+  placement_from_counts(before.cutoff, after.cutoff, score, positives, negatives)
+  placements_add_up(positives, negatives)
+  prove positives.count(each => each == score) == b.hits - a.hits
+  prove negatives.count(each => each == score) == b.false_alarms - a.false_alarms
 }
 
 // Selecting one outcome's scores keeps the two scorers in step.

@@ -26,7 +26,11 @@ fn main() {
   check("ROC curve", sweep.roc_curve().size == 2 * half + 1)
   check("precision-recall curve", sweep.precision_recall_curve().size == 2 * half)
   check("average precision", sweep.average_precision().is_near(0.5, 1e-5))
-  check("counts", sweep.counts_at(:at_least(F64(half) - 0.5)).hits == half / 2)
+
+  // So many lookups would take hours if each went through the rows.
+  for k in 0..half by 50 {
+    check("counts", sweep.counts_at(:at_least(F64(2 * k) - 0.5)).hits == half - k)
+  }
 
   area = Area { ordered_pairs: half * (half + 1) / 2, tied_pairs: 0, pairs: half * half }
   check("area", sweep.area() == area)

@@ -79,6 +79,7 @@ test "the largest costs are told apart by a difference of 1" {
 }
 
 expect Cost.of(-1) is none and Rate.of(95.0) is none and Rate.of(F64.nan()) is none
+expect Rate.of(-1e-300) is none and Rate.of(1.0 + F64.epsilon()) is none
 
 type Tenths = Int where 0 <= it <= 10
 type Small = Int where 0 <= it <= 4

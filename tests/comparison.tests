@@ -1,4 +1,5 @@
-import cutoffs { Sweep, compare }
+import cutoffs { Confidence, Estimate, Sweep, compare }
+import random
 import ./model { Cases, Level, covariance, ct_ratings }
 
 // These answers were worked out in Python, with exact fractions and the paper's covariance matrix.
@@ -29,10 +30,22 @@ test "a difference with no spread has no p-value" {
   expect comparison.z is none and comparison.p_value is none
 }
 
+test "rounding never turns no spread into a little, whatever the numbers of cases" {
+  outcomes = List.filled(each(2, 3, 7, 49), true) + List.filled(each(2, 3, 10, 101), false)
+  perfect = outcomes.map(outcome => F64(Int(outcome)))
+  comparison = compare(List.filled(outcomes.size, 0.1), perfect, outcomes)
+  expect comparison.difference
+    == Estimate { value: -0.5, standard_error: 0.0, low: -0.5, high: -0.5 }
+  expect comparison.z is none and comparison.p_value is none
+}
+
 test "a tiny p-value isn't rounded to 0" {
   cases = ct_ratings()
   comparison = compare(cases.scores, cases.scores.map(score => -score), cases.outcomes)
   expect comparison.p_value is some(p) and 1e-38 < p < 1e-36  // z is 12.8.
+
+  // This is from Python's math.erfc.
+  expect comparison.p_value is some(p) and p.is_near(1.7106574840594869e-37, 1e-49)
 }
 
 test "both scorers' cases are checked" {
@@ -76,4 +89,52 @@ test "a comparison is what the paper's formulas give, whichever scorer is first"
 
   swapped = compare(b.scores, a.scores, outcomes, 0.9)
   expect swapped.z == comparison.z.map(z => -z) and swapped.p_value == comparison.p_value
+}
+
+fn is_sound(estimate: Estimate, lowest: F64) -> Bool {
+  0.0 <= estimate.standard_error <= 2.0
+    and lowest <= estimate.low <= estimate.value <= estimate.high <= 1.0
+}
+
+test "no floats and no confidence give a NaN, or an interval that misses its own estimate" (
+  four: [(F64, F64); 4],
+  others: List<(F64, F64, Bool)>,
+  confidence: Confidence,
+) {
+  all = others + List.filled_by(4, i => (four[i].0, four[i].1, i % 2 == 0))
+  first = all.map(case => case.0)
+  second = all.map(case => case.1)
+  outcomes = all.map(case => case.2)
+  if (first + second).any(score => score.is_nan()) {
+    expect compare(first, second, outcomes, confidence) fails :score_is_nan(_)
+    return
+  }
+
+  comparison = compare(first, second, outcomes, confidence)
+  expect is_sound(comparison.first, 0.0) and is_sound(comparison.second, 0.0)
+  expect is_sound(comparison.difference, -1.0)
+  if comparison.z is some(z) { expect z.is_finite() }
+  if comparison.p_value is some(p) { expect 0.0 <= p <= 1.0 }
+  expect 0.0 < Sweep.new(first, outcomes).average_precision() <= 1.0
+}
+
+test "the order of the cases doesn't change a digit, but which scores share a case does" (
+  seed: u64,
+) {
+  var rng = random.new(seed)
+  cases = ct_ratings()
+  rival = cases.scores.map(score => score + rng.float())
+  var order = List.filled_by(rival.size, i => i)
+  rng.shuffle(edit order)
+  comparison = compare(cases.scores, rival, cases.outcomes)
+  expect comparison == compare(
+    order.map(i => cases.scores[i]),
+    order.map(i => rival[i]),
+    order.map(i => cases.outcomes[i]),
+  )
+
+  // The 58 negative cases come first. Reversing their scores keeps the area, and breaks the pairs.
+  unpaired = compare(cases.scores, rival[..58].reversed() + rival[58..], cases.outcomes)
+  expect unpaired.second == comparison.second
+  expect unpaired.difference.standard_error > comparison.difference.standard_error
 }

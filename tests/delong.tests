@@ -26,6 +26,19 @@ test "the interval reaches the normal quantile for its confidence" {
   expect ((area.value - area.low) / area.standard_error).is_near(z, 1e-13)
 }
 
+test "any confidence is the normal distribution's share within the interval" (
+  confidence: Confidence,
+) {
+  area = estimate(ct_ratings(), confidence)
+  z = (area.value - area.low) / area.standard_error
+  expect (z / F64(2.0).sqrt()).erf().is_near(confidence, 1e-14)
+}
+
+test "the confidence is 0.95 unless it's given" {
+  cases = ct_ratings()
+  expect Sweep.new(cases.scores, cases.outcomes).estimate_area() == estimate(cases, 0.95)
+}
+
 test "the interval stops at 0 and 1" {
   area = estimate(six_cases(), 0.99)
   expect area.low == 0.0 and area.high == 1.0
@@ -46,6 +59,7 @@ test "one case of an outcome says nothing about its spread" {
 }
 
 expect Confidence.of(0.0) is none and Confidence.of(1.0) is none and Confidence.of(95.0) is none
+expect Confidence.of(F64.nan()) is none and Confidence.of(1e-300) is not none
 
 test "the variance is what the paper's formulas give" (
   positives: [Level; 2],

@@ -21,3 +21,4 @@ part src/normal
 part src/delong
 part src/comparison
 part src/variance
+part src/floats

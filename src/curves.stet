@@ -69,8 +69,14 @@ pub fn Sweep.precision_recall_curve(self) -> List<PrecisionRecallPoint> {
 // Returns the area under the precision-recall curve's steps. That's the mean, over the positive
 // cases, of the precision at the cutoff that first flags each.
 pub fn Sweep.average_precision(self) -> F64 {
+  spec steps = @rows[1..].map(row => step_at(row.cutoff, @positives, @negatives))
+  claim identical(result, sum_of(steps).value() / float_of(@positives.size))
+
   var total = math.ExactSum.new()
   for at in 1..@rows.size {
+    invariant identical(total, sum_of(steps[..at - 1]))
+
+    proof step_from_counts(@rows[at - 1].cutoff, @rows[at].cutoff, @positives, @negatives)
     proof flags_its_own_score(@rows[at - 1].cutoff, @rows[at].cutoff, @positives, @negatives)
     precision = @rows[at].counts.precision() else never
     total.add(F64(@tie_at(at).positives) * precision)
@@ -81,6 +87,22 @@ pub fn Sweep.average_precision(self) -> F64 {
 
 pub spec fn share_flagged(scores: [F64], cutoff: Cutoff) -> F64 {
   F64(flagged_among(scores, cutoff)) / F64(scores.size)
+}
+
+// The precision at a cutoff, for each of the positive cases that have its score.
+pub spec fn step_at(cutoff: Cutoff, positives: [F64], negatives: [F64]) -> F64 {
+  :at_least(score) = cutoff else return 0.0
+  hits = flagged_among(positives, cutoff)
+  precision = float_of(hits) / float_of(hits + flagged_among(negatives, cutoff))
+  float_of(positives.count(each => each == score)) * precision
+}
+
+proof fn step_from_counts(previous: Cutoff, next: Cutoff, positives: [F64], negatives: [F64]) {
+  require has_no_nan(positives), follows(previous, next, positives, negatives)
+  claim if next is :at_least(score) {
+    positives.count(each => each == score)
+      == flagged_among(positives, next) - flagged_among(positives, previous)
+  }
 }
 
 proof fn flags_its_own_score(previous: Cutoff, next: Cutoff, positives: [F64], negatives: [F64]) {

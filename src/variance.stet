@@ -74,28 +74,11 @@ pub spec fn square_of(value: Int, cases: Int, size: Int, total: Int) -> F64 {
   float_of(cases) * distance * distance
 }
 
-// A proof's integers have no limit, but only those that code can hold have a float.
-pub spec fn float_of(n: Int) -> F64 {
-  if -(1 << 126) <= n <= 1 << 126 { F64(n) } else { F64.nan() }
-}
-
 // DeLong's sqrt(S10 / m + S01 / n), for m positive cases and n negative ones.
 pub spec fn error_of(positive_squares: [F64], m: Int, negative_squares: [F64], n: Int) -> F64 {
   positives = sum_of(positive_squares).value() / (float_of(m) * float_of(m - 1))
   negatives = sum_of(negative_squares).value() / (float_of(n) * float_of(n - 1))
   (positives + negatives).sqrt() / (2.0 * float_of(m) * float_of(n))
-}
-
-pub spec fn sum_of(terms: [F64]) -> math.ExactSum {
-  last = terms.last() else return math.ExactSum.new()
-  plus(sum_of(terms[..terms.size - 1]), last)
-}
-
-// A claim can't call `add` itself, since that edits its sum.
-fn plus(sum: math.ExactSum, term: F64) -> math.ExactSum {
-  var next = copy sum
-  next.add(term)
-  next
 }
 
 // The cases of either outcome have placements that add up to the area, in halves.

@@ -29,6 +29,13 @@ test "average precision is 1 for a perfect scorer, and the share of positives fo
   expect Sweep.new([1.0, 1.0, 1.0, 1.0], outcomes).average_precision() == 0.25
 }
 
+test "average precision keeps a rare positive's tiny precision, and counts all of a large tie" {
+  (positives, negatives) = each((1, 32_767), (24_576, 8_192))
+  outcomes = List.filled(positives, true) + List.filled(negatives, false)
+  sweep = Sweep.new(List.filled(outcomes.size, 0.5), outcomes)
+  expect sweep.average_precision() == F64(positives) / 32_768.0
+}
+
 test "average precision is the mean of the precision at each positive case's score" (
   positive: Level,
   negative: Level,

@@ -121,6 +121,7 @@ fn Sweep.placements(self, scores: [F64], outcome: Bool) -> List<Placement> {
   var placements = List.filled(scores.size, Placement(0)), at = 1
   ranking = rank(scores)
   for position, case in ranking {
+    // No case that's still to come needs a row that has been passed.
     invariant every later in ranking[position..] { not @rows[at - 1].cutoff.flags(later.score) }
     invariant every done in ranking[..position] {
       placements[done.index] == placement_of(done.score, outcome, @positives, @negatives)
@@ -178,7 +179,6 @@ fn spread_of_differences(first: [Placement], second: [Placement], total: Halves)
 
   var spread = Spread.new(first.size, total)
   for i in 0..first.size {
-    invariant spread.size == first.size and spread.total == total
     invariant identical(spread.squares, sum_of(squares[..i]))
 
     spread.add(first[i] - second[i], 1)

@@ -77,6 +77,8 @@ pub fn Sweep.average_precision(self) -> F64 {
     invariant identical(total, sum_of(steps[..at - 1]))
 
     proof step_from_counts(@rows[at - 1].cutoff, @rows[at].cutoff, @positives, @negatives)
+
+    // Each row after the first flags something, so it has a precision.
     proof flags_its_own_score(@rows[at - 1].cutoff, @rows[at].cutoff, @positives, @negatives)
     precision = @rows[at].counts.precision() else never
     total.add(F64(@tie_at(at).positives) * precision)

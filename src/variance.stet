@@ -172,8 +172,11 @@ proof fn cases_pair_up(
   claim leads.sum() == halves_of(first, outcomes) - halves_of(second, outcomes)
 
   selections_line_up(first, second, outcomes, outcome, outcomes.size)
-  prove identical(first[..outcomes.size], first) and identical(second[..outcomes.size], second)
+
+  // The first scorer's placements add up to its area.
   placements_add_up_among(first, outcomes, outcome)
+
+  // So do the second's.
   placements_add_up_among(second, outcomes, outcome)
 }
 

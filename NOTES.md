@@ -25,4 +25,6 @@ The spec leaves these open. Each has the answer that the package gives today.
 - A limit is compared with the rate as the package reports it, so 4 hits out of 5 meet a `min_recall` of 0.8.
 - An area's interval stops at 0 and 1, and a difference's at -1 and 1. A standard error of 0 gives an interval of one point.
 - Two scorers with equal areas get a z of 0 and a p-value of 1, even if the standard error is 0.
-- `compare` checks the first scorer before the second, and its `Problem` doesn't say which one was at fault.
+- A p-value that's too small for a float, as when z is over 39, is 0.
+- Of several problems, the one reported is the first of these: the sizes differ, the first NaN, no positives, no negatives, too few cases.
+- `compare` checks the first scorer for all of those before the second, and its `Problem` doesn't say which one was at fault.

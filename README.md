@@ -53,14 +53,23 @@ On one core, 10 million distinct scores take about 0.3 s to sweep and 4 s to com
 For all inputs:
 - At every cutoff, the four counts are what going through the cases one at a time gives, and they add up to the number of cases.
 - Tied scores are never separated, and the rows include every way that a cutoff can divide the cases.
-- The area's counts of ordered, tied and all pairs are exactly what trying every pair gives.
-- The chosen cutoff is within the limits, its counts and cost are true, and no cutoff within the limits costs less. Nor does one have fewer mistakes of one kind and no more of the other. You only get none if no cutoff is within the limits.
-- Cases are refused exactly when they're bad, as listed above.
+- Each rate divides the right two counts, and is from 0 to 1. Each curve has the true rates of each of its rows, in order. The ROC curve goes from (0, 0) to (1, 1) and never turns back.
+- The area's counts of ordered, tied and all pairs are exactly what trying every pair gives, and `value()` is their fraction, by one division.
+- The chosen cutoff is one of the rows' and is within the limits, its counts and cost are true, and no cutoff within the limits costs less. Nor does one have fewer mistakes of one kind and no more of the other. Equal costs go to the fewest mistakes, and then to the fewest flagged.
+- You only get none if no cutoff is within the limits. The default limits rule nothing out.
+- Average precision and an area's standard error are worked out by their formulas, from the counts that trying every case or pair gives.
+- `compare` gives each scorer the estimate that it gets alone, and subtracts the areas as whole numbers. The difference's standard error is worked out by DeLong's formula, with each case paired with itself.
+- z is the difference over its standard error, and the p-value is `erfc(|z| / sqrt(2))`. Equal areas give 0 and 1. Otherwise both are none exactly when the standard error is 0.
+- Cases are refused exactly when they're bad, as listed above. The `Problem` is the first that applies, with the right numbers, and `compare` only blames the second scorer if the first is fine.
 - No index, sum or conversion inside the package can panic, and `Sweep.new` and `compare` always end.
 
+The proofs stop at which float operations are done on which numbers. They don't say how near the result is to the real number, and they don't look inside Stet's `ExactSum` or check its `erfc`. They take Stet's own claims about sorting as given.
+
 ## What's only tested
-- The floats: the rates, both curves' points, `value()` and average precision.
-- Standard errors, intervals, z and p-values. They're checked against the formulas of DeLong's paper on generated cases, against Hanley and McNeil's CT ratings, and against exact answers for two million cases.
-- Which `Problem` a refusal gives, and the rest of the choice between cutoffs that cost the same.
+- That `value()` is the nearest float to the fraction, for up to 2^52 pairs.
+- That the formulas in the claims are DeLong's, and that rounding doesn't spoil them or average precision. They're checked against the paper's covariances on generated cases, against Hanley and McNeil's CT ratings, and against exact answers for ten million cases.
+- How many standard errors a confidence level needs, such as 1.96 for 0.95. That an interval reaches so far on each side, and stops at its bounds, is proved.
+- That no average precision, standard error, interval, z or p-value is NaN, that a p-value is from 0 to 1, and that a standard error is exactly 0 when there's no spread.
+- The default confidence, and the text of each `Problem`.
 
 The ranges of costs, limits and confidence levels are checked at run time.

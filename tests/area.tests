@@ -1,4 +1,5 @@
 import cutoffs { Area, Sweep }
+import json { Json }
 import random
 import ./model { Cases, Level, ct_ratings, six_cases }
 
@@ -18,6 +19,25 @@ test "a perfect scorer gets 1, a constant one a half and a backward one 0" {
 
 test "Hanley and McNeil's ratings have the area that they give" {
   expect area_of(ct_ratings()).value().to_fixed(3) == "0.893"
+}
+
+data Report is Json { area: Area }
+
+// Reads an area with these counts from a caller's JSON, and returns its value unless it's refused.
+fn saved_value(ordered: Int, tied: Int, pairs: Int) -> F64? {
+  area = json.object()
+    .put("ordered_pairs", "{ordered}")
+    .put("tied_pairs", "{tied}")
+    .put("pairs", "{pairs}")
+    .finish()
+  json.try_decode<Report>("\{\"area\": {area}}").map(report => report.area.value())
+}
+
+test "an area that a caller reads back is refused unless it's a fraction from 0 to 1" {
+  expect saved_value(8, 1, 9) == 17.0 / 18.0 and saved_value(0, 0, 1) == 0.0
+
+  (ordered, tied, pairs) = each((0, 0, 0), (5, 0, 0), (9, 5, 9), (8, 2, 9))
+  expect saved_value(ordered, tied, pairs) is none
 }
 
 // Says, in whole numbers, whether no float is nearer to this fraction, which is from 0 to 1.

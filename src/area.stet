@@ -20,7 +20,7 @@ pub fn Area.value(self) -> F64 {
   claim identical(result, F64(2 * @ordered_pairs + @tied_pairs) / F64(2 * @pairs))
 
   // The prover only follows a conversion to a float from up to 64 bits.
-  claim if @ordered_pairs + @tied_pairs <= @pairs and 0 < @pairs <= 1 << 60 { 0.0 <= result <= 1.0 }
+  claim if @pairs <= 1 << 60 { 0.0 <= result <= 1.0 }
 
   F64(@halves()) / F64(2 * @pairs)
 }

@@ -40,6 +40,11 @@ test "an area that a caller reads back is refused unless it's a fraction from 0 
   expect saved_value(ordered, tied, pairs) is none
 }
 
+// The claim on `value` stops at 2^60 pairs, and this doesn't.
+test "any area that can be made has a value from 0 to 1" (area: Area) {
+  expect 0.0 <= area.value() <= 1.0
+}
+
 // Says, in whole numbers, whether no float is nearer to this fraction, which is from 0 to 1.
 fn is_nearest(value: F64, numerator: i128, denominator: i128) -> Bool {
   if numerator == 0 or value <= 0.0 { return numerator == 0 and value == 0.0 }

@@ -21,6 +21,7 @@ The spec leaves these open. Each has the answer that the package gives today.
 - 0.0 and -0.0 are the same score.
 - A cutoff is always one of the given scores, or `:above_all`, and never a point between two scores.
 - No cutoff flags a NaN, and a cutoff at NaN flags nothing.
+- An `Area` that a caller makes needs at least one pair, and no more ordered and tied pairs than pairs. `Counts` need a case of each outcome. Making any other panics, and reading one, as from JSON, fails.
 - An area below 0.5 is reported as it is. The scorer's direction is never guessed.
 - A limit is compared with the rate as the package reports it, so 4 hits out of 5 meet a `min_recall` of 0.8.
 - An area's interval stops at 0 and 1, and a difference's at -1 and 1. A standard error of 0 gives an interval of one point.

@@ -3,12 +3,12 @@
 part of cutoffs
 
 // A pair is one positive case and one negative case. The area is exactly
-// (ordered_pairs + tied_pairs / 2) / pairs.
+// (ordered_pairs + tied_pairs / 2) / pairs, which is from 0 to 1.
 pub data Area {
   ordered_pairs: PairCount,  // Those in which the positive case has the higher score.
   tied_pairs: PairCount,
   pairs: PairCount,
-}
+} where pairs > 0 and ordered_pairs + tied_pairs <= pairs
 
 // This has room for the product of any two sizes.
 pub type PairCount = i128 where 0 <= it <= 1 << 112
@@ -31,9 +31,6 @@ pub fn Sweep.area(self) -> Area {
   claim result.ordered_pairs == @positives.sum(p => @negatives.count(n => p > n))
   claim result.tied_pairs == @positives.sum(p => @negatives.count(n => p == n))
   claim result.pairs == @positives.size * @negatives.size
-
-  // So the area is a true fraction, from 0 to 1.
-  claim result.ordered_pairs + result.tied_pairs <= result.pairs and result.pairs > 0
 
   totals = @rows[0].counts
   var ordered_pairs: i128 = 0, tied_pairs: i128 = 0

@@ -91,15 +91,16 @@ test "the area is what trying every pair gives, and is the area under the curve"
   others: List<(Level, Bool)>,
 ) {
   cases = Cases.of(positive, negative, others)
-  var expected = Area { ordered_pairs: 0, tied_pairs: 0, pairs: 0 }
+  var ordered_pairs = 0, tied_pairs = 0, pairs = 0
   for p in cases.scores_with(true) {
     for n in cases.scores_with(false) {
-      expected.ordered_pairs += Int(p > n)
-      expected.tied_pairs += Int(p == n)
-      expected.pairs += 1
+      ordered_pairs += Int(p > n)
+      tied_pairs += Int(p == n)
+      pairs += 1
     }
   }
 
+  expected = Area { ordered_pairs, tied_pairs, pairs }
   expect area_of(cases) == expected
 
   curve = Sweep.new(cases.scores, cases.outcomes).roc_curve()

@@ -6,7 +6,8 @@
 
 pub module
 
-must only panic explicitly
+must not panic
+must terminate
 
 import math
 import sorted/numbers

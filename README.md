@@ -1,7 +1,7 @@
 # cutoffs
 A Stet package that builds ROC and precision-recall curves from scored cases, compares two scorers by DeLong's method and picks the cheapest cutoff under stated costs.
 
-Add it to your project with `stet add PATH_TO_THIS_FOLDER local/cutoffs`, and then:
+Add it to your project with `stet add PATH_TO_THIS_FOLDER local/cutoffs`, which takes about half a minute to check that it can't panic. Then:
 
 ```stet
 import local/cutoffs { Costs, Limits, Sweep }
@@ -41,11 +41,11 @@ A case is *positive* if its outcome is true. A cutoff *flags* each case whose sc
 | `sweep.cheapest(costs, limits)` | The cheapest permitted cutoff with its counts and cost, or none if no cutoff is permitted. |
 | `compare(first, second, outcomes, confidence)` | Both scorers' areas, their difference with its interval, z and a two-sided p-value. |
 
-- **Limits** are `min_recall`, `min_precision`, `max_false_alarm_rate` and `max_flagged`. Set any, or none.
+- **Limits** are `min_recall`, `min_precision`, `max_false_alarm_rate` and `max_flagged`. Set any, or none. Flagging nothing meets any `min_precision`, so add a `min_recall` if you need something flagged.
 - **Costs** are whole numbers from 0 up, in any unit. If several cutoffs cost the same, you get the one with the fewest mistakes, and then the one that flags least.
 - **Bad cases** fail with a `Problem`: lists of different sizes, a NaN score, or no case of one outcome. Uncertainty and comparison need two cases of each. Infinite scores are fine.
-- **A cost, limit or confidence that's out of range** panics where you make it. Check one from outside with `Cost.of`, `Rate.of` or `Confidence.of`, which return none instead.
-- **Intervals** use the normal approximation, so they're too narrow for a few cases or an area near 1. A cutoff also tends to do worse on new cases than on those it was chosen on.
+- **A cost, limit or confidence that's out of range** panics where you make it. Check one from outside with `Cost.of`, `Rate.of`, `Size.of` (for `max_flagged`) or `Confidence.of`, which return none instead.
+- **Intervals** use the normal approximation, so they're too narrow for a few cases or an area near 0 or 1. A scorer that gets every pair right has an interval of just 1 to 1, however few the cases. A cutoff also tends to do worse on new cases than on those it was chosen on.
 
 On one core, 10 million distinct scores take about 0.3 s to sweep and 4 s to compare. A sweep keeps 48 bytes for each distinct score.
 
@@ -54,22 +54,22 @@ For all inputs:
 - At every cutoff, the four counts are what going through the cases one at a time gives, and they add up to the number of cases.
 - Tied scores are never separated, and the rows include every way that a cutoff can divide the cases.
 - Each rate divides the right two counts, and is from 0 to 1. Each curve has the true rates of each of its rows, in order. The ROC curve goes from (0, 0) to (1, 1) and never turns back.
-- The area's counts of ordered, tied and all pairs are exactly what trying every pair gives, and `value()` is their fraction, by one division.
+- The area's counts of ordered, tied and all pairs are exactly what trying every pair gives, and `value()` is their fraction, by one division. Any `Area`, even one that you make, has a value from 0 to 1, for up to 2^60 pairs.
 - The chosen cutoff is one of the rows' and is within the limits, its counts and cost are true, and no cutoff within the limits costs less. Nor does one have fewer mistakes of one kind and no more of the other. Equal costs go to the fewest mistakes, and then to the fewest flagged.
 - You only get none if no cutoff is within the limits. The default limits rule nothing out.
 - Average precision and an area's standard error are worked out by their formulas, from the counts that trying every case or pair gives.
 - `compare` gives each scorer the estimate that it gets alone, and subtracts the areas as whole numbers. The difference's standard error is worked out by DeLong's formula, with each case paired with itself.
 - z is the difference over its standard error, and the p-value is `erfc(|z| / sqrt(2))`. Equal areas give 0 and 1. Otherwise both are none exactly when the standard error is 0.
 - Cases are refused exactly when they're bad, as listed above. The `Problem` is the first that applies, with the right numbers, and `compare` only blames the second scorer if the first is fine.
-- No index, sum or conversion inside the package can panic, and `Sweep.new` and `compare` always end.
+- Every call ends, and none panics, as long as there's enough memory.
 
 The proofs stop at which float operations are done on which numbers. They don't say how near the result is to the real number, and they don't look inside Stet's `ExactSum` or check its `erfc`. They take Stet's own claims about sorting as given.
 
 ## What's only tested
-- That `value()` is the nearest float to the fraction, for up to 2^52 pairs.
+- That `value()` is the nearest float to the fraction, for up to 2^52 pairs, and that it's still from 0 to 1 past 2^60.
 - That the formulas in the claims are DeLong's, and that rounding doesn't spoil them or average precision. They're checked against the paper's covariances on generated cases, against Hanley and McNeil's CT ratings, and against exact answers for ten million cases.
 - How many standard errors a confidence level needs, such as 1.96 for 0.95. That an interval reaches so far on each side, and stops at its bounds, is proved.
 - That no average precision, standard error, interval, z or p-value is NaN, that a p-value is from 0 to 1, and that a standard error is exactly 0 when there's no spread.
 - The default confidence, and the text of each `Problem`.
 
-The ranges of costs, limits and confidence levels are checked at run time.
+The costs, limits, confidence levels, `Counts` and `Area`s that you make are checked at run time, in your own code.

@@ -2,7 +2,8 @@
 // and picks the cheapest cutoff under stated costs.
 //
 // Each case has a score and a true outcome. It's positive if the outcome is true, and a higher
-// score means that the scorer thinks so more strongly. Start with `Sweep.new(scores, outcomes)`.
+// score means that the scorer thinks so more strongly. Start with `Sweep.new(scores, outcomes)`, or
+// with `Sweep.weighted` if a case stands for many.
 
 pub module
 
@@ -15,6 +16,7 @@ import sorted/numbers
 part src/cases
 part src/counts
 part src/sweep
+part src/weights
 part src/curves
 part src/area
 part src/choice

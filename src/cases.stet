@@ -5,7 +5,10 @@ part of cutoffs
 // Why some cases were refused. A case's index counts from 0.
 pub type Problem =
   | sizes_differ(scores: Size, outcomes: Size)
+  | weight_count_differs(weights: Size, cases: Size)
   | score_is_nan(index: Size)
+  | weight_is_negative(index: Size)
+  | total_weight_too_large
   | no_positives
   | no_negatives
   | too_few_cases(positives: Size, negatives: Size)
@@ -15,7 +18,11 @@ Problem is Shown {
     match self {
       :sizes_differ(scores, outcomes) =>
         "the numbers of scores ({scores}) and outcomes ({outcomes}) differ"
+      :weight_count_differs(weights, cases) =>
+        "the numbers of weights ({weights}) and cases ({cases}) differ"
       :score_is_nan(index) => "the score at index {index} is NaN"
+      :weight_is_negative(index) => "the weight at index {index} is negative"
+      :total_weight_too_large => "the weights add up to more than {max_total_weight.with_commas()}"
       :no_positives => "no case is positive"
       :no_negatives => "no case is negative"
       :too_few_cases(positives, negatives) => {
@@ -73,6 +80,7 @@ pub spec fn is_first_problem(problem: Problem, scores: [F64], outcomes: [Bool]) 
     :no_positives => is_usable and positives == 0
     :no_negatives => is_usable and positives > 0 and negatives == 0
     :too_few_cases(p, n) => is_usable and p == positives and n == negatives and min(p, n) == 1
+    :weight_count_differs(_, _) | :weight_is_negative(_) | :total_weight_too_large => false
   }
 }
 

@@ -6,7 +6,8 @@ pub type Sweep {
   // The first row flags nothing. Then there's one for each distinct score, from the highest down.
   pub readonly rows: List<Row>,
 
-  // The scores of the positive and of the negative cases, which only claims read.
+  // The scores of the positive and of the negative cases, which only claims read. Each is here as
+  // many times as its weight, so every claim about a sweep is about the cases written out.
   pub readonly positives: ProofOnly<List<F64>>,
   pub readonly negatives: ProofOnly<List<F64>>,
 } where rows.size >= 2

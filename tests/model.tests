@@ -78,6 +78,23 @@ pub fn ct_ratings() -> Cases {
   cases
 }
 
+// The cases of `six_cases`, from the highest score down.
+pub const six_scores: List<F64> = [0.9, 0.8, 0.6, 0.6, 0.3, 0.1]
+pub const six_outcomes: List<Bool> = [true, false, true, false, true, false]
+
+pub type SmallWeight = Int where 0 <= it <= 5
+
+// Repeats each case as many times as its weight.
+pub fn Cases.written_out(self, weights: [Int]) -> Cases {
+  var all = Cases { scores: [], outcomes: [] }
+  for index, weight in weights {
+    all.scores.grow_by(weight, @scores[index])
+    all.outcomes.grow_by(weight, @outcomes[index])
+  }
+
+  all
+}
+
 // DeLong's covariance of two scorers' areas, by the paper's formulas. Pass one scorer twice for its
 // variance.
 pub fn covariance(a: Cases, b: Cases) -> F64 {

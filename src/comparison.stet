@@ -181,7 +181,7 @@ fn spread_of_differences(first: [Placement], second: [Placement], total: Halves)
   for i in 0..first.size {
     invariant identical(spread.squares, sum_of(squares[..i]))
 
-    spread.add(first[i] - second[i], 1)
+    spread.add(first[i] - second[i], 1.0)
   }
 
   spread

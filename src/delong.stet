@@ -11,7 +11,8 @@ pub data Estimate { value: F64, standard_error: F64, low: F64, high: F64 }
 
 // Returns the area with its standard error and its confidence interval, which stops at 0 and 1. The
 // interval rests on a normal approximation, so it's too narrow for a few cases or an area near 1.
-// This fails with `:too_few_cases` unless there are two cases of each outcome.
+// This fails with `:too_few_cases` unless two cases of each outcome were seen, so a case counts
+// once there whatever its sampling weight.
 pub fn Sweep.estimate_area(self, confidence: Confidence = 0.95) -> Estimate fails Problem {
   claim succeeds == (@positives.size >= 2 and @negatives.size >= 2)
   claim if fails problem {
@@ -30,6 +31,8 @@ pub fn Sweep.estimate_area(self, confidence: Confidence = 0.95) -> Estimate fail
     )
   }
 
+  if @sample is some(sample) { return @estimate_from(sample, confidence) }
+
   totals = @rows[0].counts
   if totals.positives() < 2 or totals.negatives() < 2 {
     fail :too_few_cases(totals.misses, totals.correct_rejections)
@@ -47,11 +50,28 @@ pub fn Sweep.estimate_area(self, confidence: Confidence = 0.95) -> Estimate fail
 
     proof square_from_counts(@rows[at - 1], @rows[at], @positives, @negatives)
     tie = @tie_at(at)
-    positives.add(@placement_at(at, true), tie.positives)
-    negatives.add(@placement_at(at, false), tie.negatives)
+    positives.add(@placement_at(at, true), F64(tie.positives))
+    negatives.add(@placement_at(at, false), F64(tie.negatives))
   }
 
   Estimate.around(area.value(), standard_error(positives, negatives), confidence, lowest: 0.0)
+}
+
+// With sampling weights, cases that share a score can't be lumped, so this takes them one by one.
+fn Sweep.estimate_from(self, sample: Sample, confidence: Confidence) -> Estimate fails Problem {
+  if sample.positives.size < 2 or sample.negatives.size < 2 {
+    fail :too_few_cases(sample.positives.size, sample.negatives.size)
+  }
+
+  area = @area()
+  of_positives = @placements(sample.positives.map(case => case.score), true)
+  of_negatives = @placements(sample.negatives.map(case => case.score), false)
+  error = standard_error(
+    Spread.weighted(of_positives, sample.positives, :sampling, area.halves()),
+    Spread.weighted(of_negatives, sample.negatives, :sampling, area.halves()),
+  )
+
+  Estimate.around(area.value(), error, confidence, lowest: 0.0)
 }
 
 // `lowest` is the least that the true value can be. The most is always 1.
@@ -99,22 +119,47 @@ fn Area.halves(self) -> Halves { 2 * @ordered_pairs + @tied_pairs }
 // No list is long enough for a sum of placements to leave this range.
 type Halves = i128 where -(1 << 120) <= it <= 1 << 120
 
-// How far the placements of one outcome's cases are from their mean, which is `total / size`.
-type Spread { size: Size, total: Halves, squares: math.ExactSum }
+// How far the placements of one outcome's cases are from their mean, which is `total / size`. Both
+// of those go by weight. `sampled` is the number of cases seen, if they have sampling weights.
+type Spread { size: Size, total: Halves, squares: math.ExactSum, sampled: Size? = none }
 
 fn Spread.new(size: Size, total: Halves) -> Spread {
   Spread { size, total, squares: math.ExactSum.new() }
 }
 
-fn Spread.add(edit self, placement: Int, cases: Size) {
+// `values[i]` is the placement of `cases[i]`, or the difference of its two placements.
+fn Spread.weighted(
+  values: [Int],
+  cases: [WeightedCase],
+  kind: WeightKind,
+  total: Halves,
+) -> Spread {
+  require values.size == cases.size
+
+  var spread = Spread.new(cases.sum(case => case.weight), total)
+  if kind is :sampling { spread.sampled = cases.size }
+  for i, case in cases {
+    // Repeats vary independently. A sampled case moves its whole weight at once, so it's squared.
+    weight = F64(case.weight)
+    spread.add(values[i], if kind is :sampling { weight * weight } else { weight })
+  }
+
+  spread
+}
+
+fn Spread.add(edit self, placement: Int, times: F64) {
   // Scaling by `size` keeps the subtraction in whole numbers. So no digits cancel, and placements
   // that are all the same have a spread of exactly 0.
   deviation = F64(i128(placement) * @size - @total)
-  @squares.add(F64(cases) * deviation * deviation)
+  @squares.add(times * deviation * deviation)
 }
 
-// Returns the variance of `total`, which is `size` times the placements' sample variance.
-fn Spread.variance(self) -> F64 { @squares.value() / (F64(@size) * F64(@size - 1)) }
+// Returns the variance of `total`. Without sampling weights, that's `size` times the placements'
+// sample variance.
+fn Spread.variance(self) -> F64 {
+  sampled = @sampled else return @squares.value() / (F64(@size) * F64(@size - 1))
+  F64(sampled) / F64(sampled - 1) * @squares.value() / (F64(@size) * F64(@size))
+}
 
 fn standard_error(positives: Spread, negatives: Spread) -> F64 {
   all_halves = 2.0 * F64(positives.size) * F64(negatives.size)

@@ -6,6 +6,9 @@ pub type Sweep {
   // The first row flags nothing. Then there's one for each distinct score, from the highest down.
   pub readonly rows: List<Row>,
 
+  // The rows don't say how many cases were seen, which the uncertainty of a sample depends on.
+  sample: Sample? = none,
+
   // The scores of the positive and of the negative cases, which only claims read. Each is here as
   // many times as its weight, so every claim about a sweep is about the cases written out.
   pub readonly positives: ProofOnly<List<F64>>,

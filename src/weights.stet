@@ -2,16 +2,17 @@
 
 part of cutoffs
 
-// What a case's weight means.
+// What a case's weight means. The kinds give the same counts, and differ in their uncertainty.
 pub type WeightKind =
-  | repeats  // That many such cases were really seen.
+  | repeats   // That many such cases were really seen.
+  | sampling  // One case was seen, and stands for that many.
 
 // The most that all the cases' weights may add up to.
 pub const max_total_weight = 1_000_000_000_000
 
 // Sweeps the cases as if each were written out as many times as its weight, which is from 0 up.
 // This takes O(n log n) time for n cases, whatever their weights.
-pub fn Sweep.weighted(scores: [F64], outcomes: [Bool], weights: [Int], _kind: WeightKind) -> Sweep
+pub fn Sweep.weighted(scores: [F64], outcomes: [Bool], weights: [Int], kind: WeightKind) -> Sweep
     fails Problem {
   check_weighted_cases(scores, outcomes, weights)
   var positives = select_cases(scores, outcomes, weights, true)
@@ -21,7 +22,12 @@ pub fn Sweep.weighted(scores: [F64], outcomes: [Bool], weights: [Int], _kind: We
   positives.sort_by(case => case.score)
   negatives.sort_by(case => case.score)
   rows = sweep_weighted(positives, negatives)
-  Sweep { rows, positives: proof_only(all_positives), negatives: proof_only(all_negatives) }
+  Sweep {
+    rows,
+    sample: if kind is :sampling { Sample { positives, negatives } } else { none },
+    positives: proof_only(all_positives),
+    negatives: proof_only(all_negatives),
+  }
 }
 
 fn check_weighted_cases(scores: [F64], outcomes: [Bool], weights: [Int]) fails Problem {
@@ -42,6 +48,9 @@ fn check_weighted_cases(scores: [F64], outcomes: [Bool], weights: [Int]) fails P
 
 // A case that counts for something.
 pub data WeightedCase { score: F64, weight: Int } where weight > 0
+
+// The cases that were seen, if their weights are sampling weights.
+pub data Sample { positives: List<WeightedCase>, negatives: List<WeightedCase> }
 
 // Returns the cases that have this outcome and a weight above 0, in the order given.
 fn select_cases(

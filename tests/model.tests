@@ -109,6 +109,45 @@ pub fn covariance(a: Cases, b: Cases) -> F64 {
   total
 }
 
+// The variance of one area minus another under sampling weights, by the formula in NOTES.md. With
+// no second scorer, it's the variance of the first one's area.
+pub fn sampling_variance(first: Cases, second: Cases?, weights: [Int]) -> F64 {
+  var variance = 0.0
+  for outcome in [true, false] {
+    own = List
+      .filled_by(weights.size, i => i)
+      .filter(i => first.outcomes[i] == outcome and weights[i] > 0)
+    shares = own.map(i => first.share(i, weights) - (second.map(b => b.share(i, weights)) else 0.0))
+    total = F64(own.sum(i => weights[i]))
+    var area = 0.0, squares = 0.0
+    for at, i in own { area += F64(weights[i]) * shares[at] / total }
+    for at, i in own {
+      squares += (F64(weights[i]) * (shares[at] - area) / total).powi(2)
+    }
+
+    variance += F64(own.size) / F64(own.size - 1) * squares
+  }
+
+  variance
+}
+
+// The share of the other outcome's weight that this case is correctly ordered with.
+fn Cases.share(self, case: Int, weights: [Int]) -> F64 {
+  var ordered = 0.0, all = 0.0
+  for other, score in @scores {
+    if @outcomes[other] == @outcomes[case] { continue }
+    weight = F64(weights[other])
+    all += weight
+    if @scores[case] == score {
+      ordered += weight / 2.0
+    } else if (@scores[case] > score) == @outcomes[case] {
+      ordered += weight
+    }
+  }
+
+  ordered / all
+}
+
 // For each case that has this outcome, the share of its pairs that are correctly ordered.
 fn Cases.components(self, outcome: Bool) -> List<F64> {
   @scores_with(outcome).map(own => mean(@scores_with(not outcome).map(other => {

@@ -86,6 +86,35 @@ pub fn compare(
     spread_of_differences(a.negative_placements, b.negative_placements, lead),
   )
 
+  Comparison.of(a, b, error, confidence)
+}
+
+// Compares two scorers on cases that each have a weight, which the scorers share. This fails as
+// `Sweep.weighted` and `estimate_area` do, and takes O(n log n) time for n cases.
+pub fn compare_weighted(
+  first: [F64],
+  second: [F64],
+  outcomes: [Bool],
+  weights: [Int],
+  kind: WeightKind,
+  confidence: Confidence = 0.95,
+) -> Comparison fails Problem {
+  a = Scorer.weighted(first, outcomes, weights, kind, confidence)
+  b = Scorer.weighted(second, outcomes, weights, kind, confidence)
+  lead = a.area.halves() - b.area.halves()
+  positives = select_cases(first, outcomes, weights, true)
+  negatives = select_cases(first, outcomes, weights, false)
+  error = standard_error(
+    Spread.weighted(subtract(a.positive_placements, b.positive_placements), positives, kind, lead),
+    Spread.weighted(subtract(a.negative_placements, b.negative_placements), negatives, kind, lead),
+  )
+
+  Comparison.of(a, b, error, confidence)
+}
+
+// `error` is the standard error of the difference.
+fn Comparison.of(a: Scorer, b: Scorer, error: F64, confidence: Confidence) -> Comparison {
+  lead = a.area.halves() - b.area.halves()
   difference = Estimate.around(F64(lead) / F64(2 * a.area.pairs), error, confidence, lowest: -1.0)
   z: F64? = if lead == 0 { 0.0 } else if error == 0.0 { none } else { difference.value / error }
   Comparison { first: a.estimate, second: b.estimate, difference, z, p_value: z.map(two_tails) }
@@ -106,6 +135,25 @@ fn Scorer.new(scores: [F64], outcomes: [Bool], confidence: Confidence) -> Scorer
     estimate: sweep.estimate_area(confidence),
     positive_placements: sweep.placements(select_scores(scores, outcomes, true), true),
     negative_placements: sweep.placements(select_scores(scores, outcomes, false), false),
+  }
+}
+
+// The placements are those of the cases whose weight is above 0.
+fn Scorer.weighted(
+  scores: [F64],
+  outcomes: [Bool],
+  weights: [Int],
+  kind: WeightKind,
+  confidence: Confidence,
+) -> Scorer fails Problem {
+  sweep = Sweep.weighted(scores, outcomes, weights, kind)
+  positives = select_cases(scores, outcomes, weights, true)
+  negatives = select_cases(scores, outcomes, weights, false)
+  Scorer {
+    area: sweep.area(),
+    estimate: sweep.estimate_area(confidence),
+    positive_placements: sweep.placements(positives.map(case => case.score), true),
+    negative_placements: sweep.placements(negatives.map(case => case.score), false),
   }
 }
 
@@ -185,6 +233,12 @@ fn spread_of_differences(first: [Placement], second: [Placement], total: Halves)
   }
 
   spread
+}
+
+fn subtract(first: [Placement], second: [Placement]) -> List<Int> {
+  require first.size == second.size
+
+  List.filled_by(first.size, i => first[i] - second[i])
 }
 
 spec fn differences(first: [Placement], second: [Placement]) -> [Int] {

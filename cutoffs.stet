@@ -17,6 +17,7 @@ part src/cases
 part src/counts
 part src/sweep
 part src/weights
+part src/written_out
 part src/curves
 part src/area
 part src/choice

@@ -16,6 +16,9 @@ pub type Sweep {
 } where rows.size >= 2
   claim has_no_nan(@positives) and has_no_nan(@negatives)
   claim is_sweep_of(@rows, @positives, @negatives)
+  claim if @sample is some(sample) {
+    stands_for(sample.positives, @positives) and stands_for(sample.negatives, @negatives)
+  }
 
 // Sweeps the cases, where `scores[i]` and `outcomes[i]` belong to the same one. They can be in any
 // order. This takes O(n log n) time.
@@ -27,6 +30,8 @@ pub fn Sweep.new(scores: [F64], outcomes: [Bool]) -> Sweep fails Problem {
     identical(result.positives, scores_with(scores, outcomes, true))
       and identical(result.negatives, scores_with(scores, outcomes, false))
   }
+
+  claim if succeeds { result.sample is none }
 
   // The four counts at every cutoff add up to the number of cases.
   claim if succeeds {

@@ -14,23 +14,67 @@ pub const max_total_weight = 1_000_000_000_000
 // This takes O(n log n) time for n cases, whatever their weights.
 pub fn Sweep.weighted(scores: [F64], outcomes: [Bool], weights: [Int], kind: WeightKind) -> Sweep
     fails Problem {
+  claim terminates
+  claim succeeds == can_be_weighed(scores, outcomes, weights)
+  claim if fails problem {
+    is_first_weighted_problem(problem, scores, outcomes, weights, kind)
+  }
+
+  // So every claim about the sweep is about the cases written out.
+  spec given_positives = cases_with(scores, outcomes, weights, true)
+  spec given_negatives = cases_with(scores, outcomes, weights, false)
+  claim if succeeds {
+    identical(result.positives, written_out(given_positives))
+      and identical(result.negatives, written_out(given_negatives))
+  }
+
+  // The four counts at every cutoff add up to the total weight.
+  claim if succeeds {
+    every row in result.rows {
+      row.counts.hits + row.counts.misses + row.counts.false_alarms + row.counts.correct_rejections
+        == weights.sum()
+    }
+  }
+
+  // Just the sampling weights are kept for the uncertainty, each with its own case.
+  claim if succeeds { (result.sample is none) == (kind is :repeats) }
+  claim if succeeds and result.sample is some(sample) {
+    is_permutation(sample.positives, given_positives)
+      and is_permutation(sample.negatives, given_negatives)
+  }
+
   check_weighted_cases(scores, outcomes, weights)
+  proof outcomes_share_the_weight(outcomes, weights, weights.size)
   var positives = select_cases(scores, outcomes, weights, true)
   var negatives = select_cases(scores, outcomes, weights, false)
-  spec all_positives = written_out(positives)
-  spec all_negatives = written_out(negatives)
   positives.sort_by(case => case.score)
   negatives.sort_by(case => case.score)
   rows = sweep_weighted(positives, negatives)
+  proof order_of_cases_is_ignored(positives, given_positives)
+  proof order_of_cases_is_ignored(negatives, given_negatives)
+  proof weighed_rows_are_true(
+    rows,
+    positives,
+    negatives,
+    written_out(given_positives),
+    written_out(given_negatives),
+  )
   Sweep {
     rows,
     sample: if kind is :sampling { Sample { positives, negatives } } else { none },
-    positives: proof_only(all_positives),
-    negatives: proof_only(all_negatives),
+    positives: proof_only(written_out(given_positives)),
+    negatives: proof_only(written_out(given_negatives)),
   }
 }
 
 fn check_weighted_cases(scores: [F64], outcomes: [Bool], weights: [Int]) fails Problem {
+  claim succeeds == can_be_weighed(scores, outcomes, weights)
+  claim if fails problem {
+    is_first_weighted_problem(problem, scores, outcomes, weights, :repeats)
+  }
+
+  claim if fails problem { problem is not :too_few_cases(_, _) }
+
   if scores.size != outcomes.size { fail :sizes_differ(scores.size, outcomes.size) }
   if weights.size != scores.size { fail :weight_count_differs(weights.size, scores.size) }
   if scores.find_where(score => score.is_nan()) is some(index) { fail :score_is_nan(index) }
@@ -38,6 +82,11 @@ fn check_weighted_cases(scores: [F64], outcomes: [Bool], weights: [Int]) fails P
 
   var positives = 0, negatives = 0
   for index, weight in weights {
+    invariant positives == weight_with(outcomes, weights[..index], true)
+    invariant negatives == weight_with(outcomes, weights[..index], false)
+    invariant positives >= 0 and negatives >= 0
+    invariant positives + negatives == weights[..index].sum() <= max_total_weight
+
     if weight > max_total_weight - positives - negatives { fail :total_weight_too_large }
     if outcomes[index] { positives += weight } else { negatives += weight }
   }
@@ -60,6 +109,15 @@ fn select_cases(
   outcome: Bool,
 ) -> List<WeightedCase> {
   require scores.size == outcomes.size, scores.size == weights.size
+  claim identical(result, cases_with(scores, outcomes, weights, outcome))
+  claim result.size == number_with(outcomes, weights, outcome)
+  claim if every weight in weights { weight >= 0 } {
+    weight_of(result) == weight_with(outcomes, weights, outcome)
+  }
+
+  claim if has_no_nan(scores) {
+    every case in result { not case.score.is_nan() }
+  }
 
   var selected = List<WeightedCase>()
   for index, score in scores {
@@ -74,11 +132,24 @@ fn select_cases(
 // row doesn't flag are the first ones of each list.
 fn sweep_weighted(positives: [WeightedCase], negatives: [WeightedCase]) -> List<Row> {
   require positives.size > 0, negatives.size > 0
+  proved require is_ascending(scores_of(positives)), is_ascending(scores_of(negatives))
+  proved require weight_of(positives) <= max_total_weight, weight_of(negatives) <= max_total_weight
+  claim result.size >= 2 and is_weighted_sweep_of(result, positives, negatives)
 
   var rows = sweep_sorted(positives.map(case => case.score), negatives.map(case => case.score))
+  spec unweighted = rows
   first_positives = running_weights(positives)
   first_negatives = running_weights(negatives)
-  for edit row in rows {
+  for at, edit row in rows {
+    invariant rows.size == unweighted.size
+    invariant every i in at..rows.size { identical(rows[i], unweighted[i]) }
+    invariant every i in 0..at {
+      identical(rows[i].cutoff, unweighted[i].cutoff)
+        and rows[i].counts.are_weighed(rows[i].cutoff, positives, negatives)
+    }
+
+    proof first_cases_are_unflagged(positives, row.cutoff, row.counts.misses)
+    proof first_cases_are_unflagged(negatives, row.cutoff, row.counts.correct_rejections)
     misses = first_positives[row.counts.misses]
     correct_rejections = first_negatives[row.counts.correct_rejections]
     hits = first_positives[positives.size] - misses
@@ -91,13 +162,108 @@ fn sweep_weighted(positives: [WeightedCase], negatives: [WeightedCase]) -> List<
 
 // Returns the weight of the first n cases, for each n from 0 to all of them.
 fn running_weights(cases: [WeightedCase]) -> List<Size> {
+  proved require weight_of(cases) <= max_total_weight
+  claim result.size == cases.size + 1
+  claim every n, total in result { total == weight_of(cases[..n]) }
+
   var totals: List<Size> = [0]
-  for at, case in cases { totals.push(totals[at] + case.weight) }
+  for at, case in cases {
+    invariant totals.size == at + 1 and every n, total in totals { total == weight_of(cases[..n]) }
+
+    prove weight_of(cases[..at + 1]) <= weight_of(cases)
+    totals.push(totals[at] + case.weight)
+  }
+
   totals
 }
 
-// Each case's score, as many times as its weight.
-pub spec fn written_out(cases: [WeightedCase]) -> [F64] {
-  last = cases.last() else return []
-  written_out(cases[..cases.size - 1]) + range_list(0, last.weight).map(_ => last.score)
+pub spec fn can_be_weighed(scores: [F64], outcomes: [Bool], weights: [Int]) -> Bool {
+  are_usable(scores, outcomes, weights)
+    and weight_with(outcomes, weights, true) > 0
+    and weight_with(outcomes, weights, false) > 0
+}
+
+// Whether nothing is wrong, unless an outcome lacks cases.
+pub spec fn are_usable(scores: [F64], outcomes: [Bool], weights: [Int]) -> Bool {
+  scores.size == outcomes.size == weights.size
+    and has_no_nan(scores)
+    and (every weight in weights { weight >= 0 })
+    and weights.sum() <= 1_000_000_000_000
+}
+
+// Whether the weighted cases have this problem, and none that comes before it in `Problem`.
+pub spec fn is_first_weighted_problem(
+  problem: Problem,
+  scores: [F64],
+  outcomes: [Bool],
+  weights: [Int],
+  kind: WeightKind,
+) -> Bool {
+  sizes_agree = scores.size == outcomes.size == weights.size
+  is_usable = are_usable(scores, outcomes, weights)
+  match problem {
+    :sizes_differ(a, b) => a == scores.size and b == outcomes.size and a != b
+    :weight_count_differs(a, b) =>
+      a == weights.size and b == scores.size == outcomes.size and a != b
+    :score_is_nan(index) => {
+      sizes_agree and index < scores.size and scores[index].is_nan() and has_no_nan(scores[..index])
+    }
+    :weight_is_negative(index) => {
+      sizes_agree
+        and has_no_nan(scores)
+        and index < weights.size
+        and weights[index] < 0
+        and (every weight in weights[..index] { weight >= 0 })
+    }
+    :total_weight_too_large => {
+      sizes_agree
+        and has_no_nan(scores)
+        and (every weight in weights { weight >= 0 })
+        and weights.sum() > 1_000_000_000_000
+    }
+    :no_positives => is_usable and weight_with(outcomes, weights, true) == 0
+    :no_negatives => {
+      is_usable
+        and weight_with(outcomes, weights, true) > 0
+        and weight_with(outcomes, weights, false) == 0
+    }
+    :too_few_cases(p, n) => {
+      is_usable
+        and p == seen_with(outcomes, weights, kind, true)
+        and n == seen_with(outcomes, weights, kind, false)
+        and min(p, n) == 1
+    }
+  }
+}
+
+// The total weight of the cases that have this outcome.
+pub spec fn weight_with(outcomes: [Bool], weights: [Int], outcome: Bool) -> Int {
+  if weights.size == 0 { return 0 }
+  last = weights.size - 1
+  earlier = weight_with(outcomes, weights[..last], outcome)
+  if outcomes.get(last) == outcome { earlier + weights[last] } else { earlier }
+}
+
+// The number of cases that have this outcome and a weight above 0.
+pub spec fn number_with(outcomes: [Bool], weights: [Int], outcome: Bool) -> Int {
+  if weights.size == 0 { return 0 }
+  last = weights.size - 1
+  earlier = number_with(outcomes, weights[..last], outcome)
+  if outcomes.get(last) == outcome and weights[last] > 0 { earlier + 1 } else { earlier }
+}
+
+// How many cases of this outcome were really seen.
+pub spec fn seen_with(outcomes: [Bool], weights: [Int], kind: WeightKind, outcome: Bool) -> Int {
+  match kind {
+    :repeats => weight_with(outcomes, weights, outcome)
+    :sampling => number_with(outcomes, weights, outcome)
+  }
+}
+
+proof fn outcomes_share_the_weight(outcomes: [Bool], weights: [Int], end: Int) {
+  require 0 <= end <= weights.size, weights.size == outcomes.size
+  claim weight_with(outcomes, weights[..end], true) + weight_with(outcomes, weights[..end], false)
+    == weights[..end].sum()
+
+  if end > 0 { outcomes_share_the_weight(outcomes, weights, end - 1) }
 }

@@ -25,4 +25,5 @@ part src/normal
 part src/delong
 part src/comparison
 part src/variance
+part src/weighted_variance
 part src/floats

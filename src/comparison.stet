@@ -159,7 +159,7 @@ fn Scorer.weighted(
 
 // Returns the placement of each case that has this outcome, in the order of `scores`.
 fn Sweep.placements(self, scores: [F64], outcome: Bool) -> List<Placement> {
-  proved require identical(scores, if outcome { @positives } else { @negatives })
+  proved require are_among(scores, if outcome { @positives } else { @negatives })
   claim result.size == scores.size
   claim every i, score in scores {
     result[i] == placement_of(score, outcome, @positives, @negatives)
@@ -224,6 +224,7 @@ fn spread_of_differences(first: [Placement], second: [Placement], total: Halves)
 
   spec squares = differences(first, second).map(value => square_of(value, 1, first.size, total))
   claim result.size == first.size and identical(result.squares, sum_of(squares))
+  claim result.sampled is none
 
   var spread = Spread.new(first.size, total)
   for i in 0..first.size {

@@ -14,9 +14,11 @@ pub data Estimate { value: F64, standard_error: F64, low: F64, high: F64 }
 // This fails with `:too_few_cases` unless two cases of each outcome were seen, so a case counts
 // once there whatever its sampling weight.
 pub fn Sweep.estimate_area(self, confidence: Confidence = 0.95) -> Estimate fails Problem {
-  claim succeeds == (@positives.size >= 2 and @negatives.size >= 2)
+  spec seen_positives = @sample?.positives.size else @positives.size
+  spec seen_negatives = @sample?.negatives.size else @negatives.size
+  claim succeeds == (seen_positives >= 2 and seen_negatives >= 2)
   claim if fails problem {
-    problem is :too_few_cases(p, n) and p == @positives.size and n == @negatives.size
+    problem is :too_few_cases(p, n) and p == seen_positives and n == seen_negatives
   }
 
   claim if succeeds { identical(result.value, @area().value()) }
@@ -24,11 +26,15 @@ pub fn Sweep.estimate_area(self, confidence: Confidence = 0.95) -> Estimate fail
 
   spec of_positives = squares_by_score(@rows[1..], true, @positives, @negatives)
   spec of_negatives = squares_by_score(@rows[1..], false, @positives, @negatives)
-  claim if succeeds {
+  claim if succeeds and @sample is none {
     identical(
       result.standard_error,
       error_of(of_positives, @positives.size, of_negatives, @negatives.size),
     )
+  }
+
+  claim if succeeds and @sample is some(sample) {
+    identical(result.standard_error, sampling_error(sample, @positives, @negatives))
   }
 
   if @sample is some(sample) { return @estimate_from(sample, confidence) }
@@ -59,6 +65,18 @@ pub fn Sweep.estimate_area(self, confidence: Confidence = 0.95) -> Estimate fail
 
 // With sampling weights, cases that share a score can't be lumped, so this takes them one by one.
 fn Sweep.estimate_from(self, sample: Sample, confidence: Confidence) -> Estimate fails Problem {
+  proved require stands_for(sample.positives, @positives), stands_for(sample.negatives, @negatives)
+  claim succeeds == (sample.positives.size >= 2 and sample.negatives.size >= 2)
+  claim if fails problem {
+    problem is :too_few_cases(p, n) and p == sample.positives.size and n == sample.negatives.size
+  }
+
+  claim if succeeds {
+    identical(result.value, @area().value())
+      and result.has_interval(confidence, lowest: 0.0)
+      and identical(result.standard_error, sampling_error(sample, @positives, @negatives))
+  }
+
   if sample.positives.size < 2 or sample.negatives.size < 2 {
     fail :too_few_cases(sample.positives.size, sample.negatives.size)
   }
@@ -66,6 +84,11 @@ fn Sweep.estimate_from(self, sample: Sample, confidence: Confidence) -> Estimate
   area = @area()
   of_positives = @placements(sample.positives.map(case => case.score), true)
   of_negatives = @placements(sample.negatives.map(case => case.score), false)
+  prove weight_of(sample.positives) == @rows[0].counts.misses
+  prove weight_of(sample.negatives) == @rows[0].counts.correct_rejections
+  prove of_positives == placements_of(sample.positives, true, @positives, @negatives)
+  prove of_negatives == placements_of(sample.negatives, false, @positives, @negatives)
+  prove area.halves() == halves_between(@positives, @negatives)
   error = standard_error(
     Spread.weighted(of_positives, sample.positives, :sampling, area.halves()),
     Spread.weighted(of_negatives, sample.negatives, :sampling, area.halves()),
@@ -135,10 +158,18 @@ fn Spread.weighted(
   total: Halves,
 ) -> Spread {
   require values.size == cases.size
+  proved require weight_of(cases) <= 1 << 56
+
+  spec squares = weighted_squares(values, cases, kind, total)
+  claim result.size == weight_of(cases) and identical(result.squares, sum_of(squares))
+  claim if kind is :sampling { result.sampled == cases.size } else { result.sampled is none }
 
   var spread = Spread.new(cases.sum(case => case.weight), total)
   if kind is :sampling { spread.sampled = cases.size }
   for i, case in cases {
+    invariant spread.size == weight_of(cases) and spread.total == total
+    invariant identical(spread.squares, sum_of(squares[..i]))
+
     // Repeats vary independently. A sampled case moves its whole weight at once, so it's squared.
     weight = F64(case.weight)
     spread.add(values[i], if kind is :sampling { weight * weight } else { weight })

@@ -57,20 +57,7 @@ pub fn compare(
     identical(result.difference.standard_error, paired_error(first, second, outcomes))
   }
 
-  // However small the standard error is, only 0 leaves the test without an answer.
-  claim if succeeds {
-    Estimate { value, standard_error: spread, .. } = result.difference
-    if exact_lead == 0 {
-      result.z == 0.0 and result.p_value == 1.0
-    } else if spread == 0.0 {
-      result.z is none and result.p_value is none
-    } else {
-      result.z is some(ratio)
-        and identical(ratio, value / spread)
-        and result.p_value is some(p)
-        and identical(p, (ratio.abs() / F64(2.0).sqrt()).erfc())
-    }
-  }
+  claim if succeeds { result.has_test(exact_lead) }
 
   a = Scorer.new(first, outcomes, confidence)
   b = Scorer.new(second, outcomes, confidence)
@@ -99,14 +86,64 @@ pub fn compare_weighted(
   kind: WeightKind,
   confidence: Confidence = 0.95,
 ) -> Comparison fails Problem {
+  claim terminates
+
+  spec is_first_good = can_be_estimated_by_weight(first, outcomes, weights, kind)
+  claim succeeds == (is_first_good and can_be_estimated_by_weight(second, outcomes, weights, kind))
+
+  // The second scorer is only blamed if nothing is wrong with the first, or with the weights.
+  spec blamed = if is_first_good { second } else { first }
+  claim if fails problem {
+    is_first_weighted_problem(problem, blamed, outcomes, weights, kind)
+  }
+
+  // Each scorer gets the estimate that it would get alone.
+  claim if succeeds {
+    identical(
+      result.first,
+      Sweep.weighted(first, outcomes, weights, kind).estimate_area(confidence),
+    )
+      and identical(
+        result.second,
+        Sweep.weighted(second, outcomes, weights, kind).estimate_area(confidence),
+      )
+  }
+
+  // The areas are subtracted as whole numbers.
+  spec exact_lead =
+    weighted_halves(first, outcomes, weights) - weighted_halves(second, outcomes, weights)
+  spec pairs = weight_with(outcomes, weights, true) * weight_with(outcomes, weights, false)
+  claim if succeeds {
+    identical(result.difference.value, float_of(exact_lead) / float_of(2 * pairs))
+  }
+
+  claim if succeeds { result.difference.has_interval(confidence, lowest: -1.0) }
+  claim if succeeds { result.has_test(exact_lead) }
+
+  // Each case is paired with itself, and has its own weight.
+  claim if succeeds {
+    identical(
+      result.difference.standard_error,
+      weighted_paired_error(first, second, outcomes, weights, kind),
+    )
+  }
+
   a = Scorer.weighted(first, outcomes, weights, kind, confidence)
   b = Scorer.weighted(second, outcomes, weights, kind, confidence)
   lead = a.area.halves() - b.area.halves()
   positives = select_cases(first, outcomes, weights, true)
   negatives = select_cases(first, outcomes, weights, false)
+  positive_leads = subtract(a.positive_placements, b.positive_placements)
+  negative_leads = subtract(a.negative_placements, b.negative_placements)
+  proof weighted_cases_line_up(first, second, outcomes, weights, true, outcomes.size)
+  proof weighted_cases_line_up(first, second, outcomes, weights, false, outcomes.size)
+  proof outcomes_share_the_weight(outcomes, weights, weights.size)
+  prove positive_leads == weighted_leads(first, second, outcomes, weights, true, outcomes.size)
+  prove negative_leads == weighted_leads(first, second, outcomes, weights, false, outcomes.size)
+  prove lead == exact_lead and a.area.pairs == pairs
   error = standard_error(
-    Spread.weighted(subtract(a.positive_placements, b.positive_placements), positives, kind, lead),
-    Spread.weighted(subtract(a.negative_placements, b.negative_placements), negatives, kind, lead),
+    Spread.weighted(positive_leads, positives, kind, lead),
+    Spread.weighted(negative_leads, negatives, kind, lead),
   )
 
   Comparison.of(a, b, error, confidence)
@@ -114,10 +151,32 @@ pub fn compare_weighted(
 
 // `error` is the standard error of the difference.
 fn Comparison.of(a: Scorer, b: Scorer, error: F64, confidence: Confidence) -> Comparison {
+  spec exact_lead = a.area.halves() - b.area.halves()
+  claim identical(result.first, a.estimate) and identical(result.second, b.estimate)
+  claim identical(result.difference.value, float_of(exact_lead) / float_of(2 * a.area.pairs))
+  claim identical(result.difference.standard_error, error)
+  claim result.difference.has_interval(confidence, lowest: -1.0) and result.has_test(exact_lead)
+
   lead = a.area.halves() - b.area.halves()
   difference = Estimate.around(F64(lead) / F64(2 * a.area.pairs), error, confidence, lowest: -1.0)
   z: F64? = if lead == 0 { 0.0 } else if error == 0.0 { none } else { difference.value / error }
   Comparison { first: a.estimate, second: b.estimate, difference, z, p_value: z.map(two_tails) }
+}
+
+// Whether z and the p-value follow from the difference. However small its standard error is, only 0
+// leaves the test without an answer.
+pub spec fn Comparison.has_test(self, exact_lead: Int) -> Bool {
+  Estimate { value, standard_error: spread, .. } = @difference
+  if exact_lead == 0 {
+    @z == 0.0 and @p_value == 1.0
+  } else if spread == 0.0 {
+    @z is none and @p_value is none
+  } else {
+    @z is some(ratio)
+      and identical(ratio, value / spread)
+      and @p_value is some(p)
+      and identical(p, (ratio.abs() / F64(2.0).sqrt()).erfc())
+  }
 }
 
 // What a comparison needs of one scorer. Keeping just this frees its sweep before the next is made.
@@ -146,9 +205,34 @@ fn Scorer.weighted(
   kind: WeightKind,
   confidence: Confidence,
 ) -> Scorer fails Problem {
+  claim succeeds == can_be_estimated_by_weight(scores, outcomes, weights, kind)
+  claim if fails problem {
+    is_first_weighted_problem(problem, scores, outcomes, weights, kind)
+  }
+
+  claim if succeeds {
+    identical(
+      result.estimate,
+      Sweep.weighted(scores, outcomes, weights, kind).estimate_area(confidence),
+    )
+  }
+
+  claim if succeeds {
+    result.area.halves() == weighted_halves(scores, outcomes, weights)
+      and result.area.pairs
+        == weight_with(outcomes, weights, true) * weight_with(outcomes, weights, false)
+  }
+
+  claim if succeeds {
+    result.positive_placements == weighted_placements(scores, outcomes, weights, true)
+      and result.negative_placements == weighted_placements(scores, outcomes, weights, false)
+  }
+
   sweep = Sweep.weighted(scores, outcomes, weights, kind)
   positives = select_cases(scores, outcomes, weights, true)
   negatives = select_cases(scores, outcomes, weights, false)
+  proof writing_out_keeps_scores(positives)
+  proof writing_out_keeps_scores(negatives)
   Scorer {
     area: sweep.area(),
     estimate: sweep.estimate_area(confidence),

@@ -83,3 +83,103 @@ pub spec fn weighted_squares(
     }
   })
 }
+
+// The standard error of the difference between two scorers' areas.
+pub spec fn weighted_paired_error(
+  first: [F64],
+  second: [F64],
+  outcomes: [Bool],
+  weights: [Int],
+  kind: WeightKind,
+) -> F64 {
+  require first.size == outcomes.size, second.size == outcomes.size, weights.size == outcomes.size
+
+  weighted_error(
+    weighted_leads(first, second, outcomes, weights, true, outcomes.size),
+    cases_with(first, outcomes, weights, true),
+    weighted_leads(first, second, outcomes, weights, false, outcomes.size),
+    cases_with(first, outcomes, weights, false),
+    kind,
+    weighted_halves(first, outcomes, weights) - weighted_halves(second, outcomes, weights),
+  )
+}
+
+// For each case before `end` that has this outcome and a weight above 0, its placement by the first
+// scorer minus its own placement by the second.
+pub spec fn weighted_leads(
+  first: [F64],
+  second: [F64],
+  outcomes: [Bool],
+  weights: [Int],
+  outcome: Bool,
+  end: Int,
+) -> [Int] {
+  require 0 <= end <= first.size, end <= second.size
+  claim result.size == cases_with(first[..end], outcomes, weights, outcome).size
+
+  if end == 0 { return [] }
+  case = end - 1
+  earlier = weighted_leads(first, second, outcomes, weights, outcome, case)
+  if weight_at(case, outcomes, weights, outcome) == 0 { return earlier }
+  lead = weighted_placement(first[case], outcome, first, outcomes, weights)
+    - weighted_placement(second[case], outcome, second, outcomes, weights)
+  earlier + [lead]
+}
+
+pub spec fn weighted_placement(
+  score: F64,
+  outcome: Bool,
+  scores: [F64],
+  outcomes: [Bool],
+  weights: [Int],
+) -> Int {
+  placement_of(
+    score,
+    outcome,
+    written_out(cases_with(scores, outcomes, weights, true)),
+    written_out(cases_with(scores, outcomes, weights, false)),
+  )
+}
+
+spec fn weighted_placements(
+  scores: [F64],
+  outcomes: [Bool],
+  weights: [Int],
+  outcome: Bool,
+) -> [Int] {
+  cases_with(scores, outcomes, weights, outcome)
+    .map(case => weighted_placement(case.score, outcome, scores, outcomes, weights))
+}
+
+pub spec fn weighted_halves(scores: [F64], outcomes: [Bool], weights: [Int]) -> Int {
+  halves_between(
+    written_out(cases_with(scores, outcomes, weights, true)),
+    written_out(cases_with(scores, outcomes, weights, false)),
+  )
+}
+
+// Selecting one outcome's cases, and dropping those of weight 0, keeps the two scorers in step.
+proof fn weighted_cases_line_up(
+  first: [F64],
+  second: [F64],
+  outcomes: [Bool],
+  weights: [Int],
+  outcome: Bool,
+  end: Int,
+) {
+  require 0 <= end <= first.size, end <= second.size
+
+  spec leads = weighted_leads(first, second, outcomes, weights, outcome, end)
+  spec a = cases_with(first[..end], outcomes, weights, outcome)
+  spec b = cases_with(second[..end], outcomes, weights, outcome)
+  claim a.size == leads.size and b.size == leads.size
+  claim every i, lead in leads {
+    lead
+      == weighted_placement(a[i].score, outcome, first, outcomes, weights)
+        - weighted_placement(b[i].score, outcome, second, outcomes, weights)
+  }
+
+  if end > 0 {
+    weighted_cases_line_up(first, second, outcomes, weights, outcome, end - 1)
+  }
+}

@@ -183,6 +183,18 @@ pub spec fn can_be_weighed(scores: [F64], outcomes: [Bool], weights: [Int]) -> B
     and weight_with(outcomes, weights, false) > 0
 }
 
+// Whether enough good cases were seen to estimate a variance.
+pub spec fn can_be_estimated_by_weight(
+  scores: [F64],
+  outcomes: [Bool],
+  weights: [Int],
+  kind: WeightKind,
+) -> Bool {
+  can_be_weighed(scores, outcomes, weights)
+    and seen_with(outcomes, weights, kind, true) >= 2
+    and seen_with(outcomes, weights, kind, false) >= 2
+}
+
 // Whether nothing is wrong, unless an outcome lacks cases.
 pub spec fn are_usable(scores: [F64], outcomes: [Bool], weights: [Int]) -> Bool {
   scores.size == outcomes.size == weights.size

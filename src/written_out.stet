@@ -12,13 +12,16 @@ pub spec fn cases_with(
   if scores.size == 0 { return [] }
   last = scores.size - 1
   earlier = cases_with(scores[..last], outcomes, weights, outcome)
+  weight = weight_at(last, outcomes, weights, outcome)
+  if weight == 0 { earlier } else { earlier + [WeightedCase { score: scores[last], weight }] }
+}
 
-  // A proof's integers have no limit, but any weight that a caller can pass is in this range.
-  if outcomes.get(last) == outcome and weights.get(last) is some(weight) and 0 < weight < 1 << 63 {
-    earlier + [WeightedCase { score: scores[last], weight }]
-  } else {
-    earlier
-  }
+// A case's weight if it has this outcome, and otherwise 0.
+pub spec fn weight_at(index: Int, outcomes: [Bool], weights: [Int], outcome: Bool) -> Int {
+  weight = weights.get(index) else return 0
+
+  // A proof's integers have no limit, but no caller can pass a larger weight.
+  if outcomes.get(index) == outcome and 0 < weight < 1 << 63 { weight } else { 0 }
 }
 
 // Each case's score, as many times as its weight.

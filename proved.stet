@@ -1,7 +1,7 @@
 // Laws that start from the caller's own lists, so that they don't rest on how a Sweep describes
 // its cases. This file is only here for its proofs, and users can't import it.
 
-import ./cutoffs { Costs, Counts, Cutoff, Limits, Sweep }
+import ./cutoffs { Costs, Counts, Cutoff, Limits, Sweep, WeightKind }
 
 // No cutoff separates tied scores, or flags a case while it passes over a higher one.
 pub proof fn ties_stay_together(cutoff: Cutoff, a: F64, b: F64) {
@@ -39,6 +39,48 @@ pub proof fn no_limits_give_the_cheapest(sweep: Sweep, costs: Costs, cutoff: Cut
   default_limits_permit_everything(other)
 }
 
+// With either kind of weight, a sweep answers as the unweighted sweep of the cases written out.
+pub proof fn weights_are_cases_written_out(
+  scores: [F64],
+  outcomes: [Bool],
+  weights: [Int],
+  kind: WeightKind,
+  all_scores: [F64],
+  all_outcomes: [Bool],
+  costs: Costs,
+  limits: Limits,
+) {
+  require scores.size == weights.size, outcomes.size == weights.size
+  require identical(all_scores, repeated(scores, weights))
+  require all_outcomes == repeated(outcomes, weights)
+  claim if Sweep.weighted(scores, outcomes, weights, kind) returns a
+      and Sweep.new(all_scores, all_outcomes) returns b {
+    a.rows == b.rows
+      and (if a.area() returns x and b.area() returns y { x == y })
+      and a.roc_curve() == b.roc_curve()
+      and a.precision_recall_curve() == b.precision_recall_curve()
+      and a.cheapest(costs, limits) == b.cheapest(costs, limits)
+  }
+
+  if Sweep.weighted(scores, outcomes, weights, kind) returns a
+      and Sweep.new(all_scores, all_outcomes) returns b {
+    selection_keeps_repeats(scores, outcomes, weights, true, weights.size)
+    selection_keeps_repeats(scores, outcomes, weights, false, weights.size)
+    rows_are_determined(a, b)
+    curves_are_determined(a, b)
+    choice_is_determined(a, b, costs, limits)
+  }
+}
+
+// Each item, as many times as its weight.
+pub spec fn repeated<T: Exact>(items: [T], weights: [Int]) -> [T] {
+  require items.size == weights.size
+
+  if items.size == 0 { return [] }
+  last = items.size - 1
+  repeated(items[..last], weights[..last]) + cutoffs.copies(items[last], weights[last])
+}
+
 proof fn selection_keeps_counts(
   scores: [F64],
   outcomes: [Bool],
@@ -57,4 +99,159 @@ proof fn selection_keeps_counts(
   if size > 0 {
     selection_keeps_counts(scores, outcomes, outcome, lowest, size - 1)
   }
+}
+
+// Writing the cases out and then selecting an outcome is the same as selecting it first.
+proof fn selection_keeps_repeats(
+  scores: [F64],
+  outcomes: [Bool],
+  weights: [Int],
+  outcome: Bool,
+  end: Int,
+) {
+  require 0 <= end <= weights.size, scores.size == weights.size, outcomes.size == weights.size
+  require every weight in weights { weight < 1 << 63 }
+
+  spec all_scores = repeated(scores[..end], weights[..end])
+  spec all_outcomes = repeated(outcomes[..end], weights[..end])
+  claim all_scores.size == all_outcomes.size
+  claim identical(
+    cutoffs.scores_with(all_scores, all_outcomes, outcome),
+    cutoffs.written_out(cutoffs.cases_with(scores[..end], outcomes, weights, outcome)),
+  )
+
+  if end == 0 { return }
+  last = end - 1
+  selection_keeps_repeats(scores, outcomes, weights, outcome, last)
+  selection_keeps_copies(
+    repeated(scores[..last], weights[..last]),
+    repeated(outcomes[..last], weights[..last]),
+    scores[last],
+    outcomes[last],
+    weights[last],
+    outcome,
+  )
+}
+
+proof fn selection_keeps_copies(
+  scores: [F64],
+  outcomes: [Bool],
+  score: F64,
+  own: Bool,
+  count: Int,
+  outcome: Bool,
+) {
+  require scores.size == outcomes.size
+  decreases max(count, 0)
+
+  spec all_scores = scores + cutoffs.copies(score, count)
+  spec all_outcomes = outcomes + cutoffs.copies(own, count)
+  claim identical(
+    cutoffs.scores_with(all_scores, all_outcomes, outcome),
+    cutoffs.scores_with(scores, outcomes, outcome)
+      + cutoffs.copies(score, if own == outcome { count } else { 0 }),
+  )
+
+  if count <= 0 { return }
+  selection_keeps_copies(scores, outcomes, score, own, count - 1, outcome)
+  later_outcomes_are_ignored(
+    scores + cutoffs.copies(score, count - 1),
+    outcomes + cutoffs.copies(own, count - 1),
+    all_outcomes,
+    outcome,
+  )
+}
+
+proof fn later_outcomes_are_ignored(scores: [F64], outcomes: [Bool], more: [Bool], outcome: Bool) {
+  require scores.size <= outcomes.size, outcomes.is_prefix_of(more)
+  claim identical(
+    cutoffs.scores_with(scores, more, outcome),
+    cutoffs.scores_with(scores, outcomes, outcome),
+  )
+}
+
+spec fn have_same_cases(a: Sweep, b: Sweep) -> Bool {
+  identical(a.positives, b.positives) and identical(a.negatives, b.negatives)
+}
+
+// There's only one way to sweep some cases.
+proof fn rows_are_determined(a: Sweep, b: Sweep) {
+  require have_same_cases(a, b)
+  claim a.rows == b.rows
+
+  prove every i in 0..min(a.rows.size, b.rows.size) { a.rows[i].cutoff == b.rows[i].cutoff } by {
+    if i > 0 {
+      next_is_determined(
+        a.rows[i - 1].cutoff,
+        a.rows[i].cutoff,
+        b.rows[i - 1].cutoff,
+        b.rows[i].cutoff,
+        a.positives,
+        a.negatives,
+      )
+    }
+  }
+
+  prove a.rows.size == b.rows.size
+  prove every i, row in a.rows { row.counts == b.rows[i].counts } by {
+    equal_cutoffs_count_alike(row.cutoff, b.rows[i].cutoff, a.positives)
+    equal_cutoffs_count_alike(row.cutoff, b.rows[i].cutoff, a.negatives)
+  }
+}
+
+proof fn next_is_determined(
+  a: Cutoff,
+  after_a: Cutoff,
+  b: Cutoff,
+  after_b: Cutoff,
+  positives: [F64],
+  negatives: [F64],
+) {
+  require cutoffs.follows(a, after_a, positives, negatives)
+  require cutoffs.follows(b, after_b, positives, negatives)
+  claim if a == b { after_a == after_b }
+}
+
+proof fn equal_cutoffs_count_alike(a: Cutoff, b: Cutoff, scores: [F64]) {
+  require a == b
+  claim cutoffs.flagged_among(scores, a) == cutoffs.flagged_among(scores, b)
+}
+
+proof fn curves_are_determined(a: Sweep, b: Sweep) {
+  require have_same_cases(a, b), a.rows == b.rows
+  claim a.roc_curve() == b.roc_curve()
+  claim a.precision_recall_curve() == b.precision_recall_curve()
+}
+
+proof fn choice_is_determined(a: Sweep, b: Sweep, costs: Costs, limits: Limits) {
+  require have_same_cases(a, b), a.rows == b.rows
+  claim a.cheapest(costs, limits) == b.cheapest(costs, limits)
+
+  if a.cheapest(costs, limits) is some(x) { prove b.counts_at(x.cutoff) == x.counts }
+
+  if b.cheapest(costs, limits) is some(y) { prove a.counts_at(y.cutoff) == y.counts }
+
+  if a.cheapest(costs, limits) is some(x) and b.cheapest(costs, limits) is some(y) {
+    prove x.cost == y.cost and x.counts.flagged() == y.counts.flagged()
+    prove cutoffs.flagged_among(a.positives, x.cutoff)
+      == cutoffs.flagged_among(a.positives, y.cutoff)
+    prove x.counts == y.counts
+    flags_fewer_or_covers(a, x.cutoff, y.cutoff)
+    flags_fewer_or_covers(b, y.cutoff, x.cutoff)
+    prove x.cutoff == y.cutoff
+  }
+}
+
+// A row's cutoff is some case's score, so a cutoff that's higher flags fewer cases.
+proof fn flags_fewer_or_covers(sweep: Sweep, cutoff: Cutoff, other: Cutoff) {
+  require any row in sweep.rows { identical(row.cutoff, cutoff) }
+  claim if cutoff is :at_least(score) and not other.flags(score) {
+    cutoffs.flagged_among(sweep.positives, other) < cutoffs.flagged_among(sweep.positives, cutoff)
+      or cutoffs.flagged_among(sweep.negatives, other)
+        < cutoffs.flagged_among(sweep.negatives, cutoff)
+  }
+
+  :at_least(score) = cutoff else return
+  prove (any each in sweep.positives { each == score })
+    or (any each in sweep.negatives { each == score })
 }

@@ -32,10 +32,10 @@ pub spec fn written_out(cases: [WeightedCase]) -> [F64] {
   written_out(cases[..cases.size - 1]) + copies(last.score, last.weight)
 }
 
-pub spec fn copies(score: F64, count: Int) -> [F64] {
-  claim result.size == max(count, 0) and every each in result { identical(each, score) }
+pub spec fn copies<T: Exact>(item: T, count: Int) -> [T] {
+  claim result.size == max(count, 0) and every each in result { identical(each, item) }
 
-  if count <= 0 { [] } else { copies(score, count - 1) + [score] }
+  if count <= 0 { [] } else { copies(item, count - 1) + [item] }
 }
 
 pub spec fn weight_of(cases: [WeightedCase]) -> Int { cases.sum(case => case.weight) }

@@ -31,6 +31,7 @@ A case is *positive* if its outcome is true. A cutoff *flags* each case whose sc
 | Call | What it gives |
 |-|-|
 | `Sweep.new(scores, outcomes)` | The sweep, which the calls below read. The cases can be in any order. |
+| `Sweep.weighted(scores, outcomes, weights, kind)` | The same, for cases that each stand for many. See [Weights](#weights). |
 | `sweep.rows` | Each distinct cutoff with its hits, misses, false alarms and correct rejections, from flagging nothing (`:above_all`) to flagging everything. |
 | `sweep.counts_at(cutoff)` | The counts at any cutoff, such as one that was chosen on other cases. They have `recall()`, `false_alarm_rate()` and `precision()`. |
 | `sweep.roc_curve()` | The cutoff, false alarm rate and recall of each row. |
@@ -40,27 +41,71 @@ A case is *positive* if its outcome is true. A cutoff *flags* each case whose sc
 | `sweep.average_precision()` | The area under the precision-recall curve, taken as steps. |
 | `sweep.cheapest(costs, limits)` | The cheapest permitted cutoff with its counts and cost, or none if no cutoff is permitted. |
 | `compare(first, second, outcomes, confidence)` | Both scorers' areas, their difference with its interval, z and a two-sided p-value. |
+| `compare_weighted(first, second, outcomes, weights, kind, confidence)` | The same, with weights that both scorers share. |
 
 - **Limits** are `min_recall`, `min_precision`, `max_false_alarm_rate` and `max_flagged`. Set any, or none. Flagging nothing meets any `min_precision`, so add a `min_recall` if you need something flagged.
 - **Costs** are whole numbers from 0 up, in any unit. If several cutoffs cost the same, you get the one with the fewest mistakes, and then the one that flags least.
 - **Bad cases** fail with a `Problem`: lists of different sizes, a NaN score, or no case of one outcome. Uncertainty and comparison need two cases of each. Infinite scores are fine.
+- **Bad weights** do too: too few or too many, a negative one, or a total over a trillion (10^12).
 - **A cost, limit or confidence that's out of range** panics where you make it. Check one from outside with `Cost.of`, `Rate.of`, `Size.of` (for `max_flagged`) or `Confidence.of`, which return none instead.
 - **Intervals** use the normal approximation, so they're too narrow for a few cases or an area near 0 or 1. A scorer that gets every pair right has an interval of just 1 to 1, however few the cases. A cutoff also tends to do worse on new cases than on those it was chosen on.
 
-On one core, 10 million distinct scores take about 0.3 s to sweep and 4 s to compare. A sweep keeps 48 bytes for each distinct score.
+On one core, 10 million distinct scores take about 0.3 s to sweep and 4 s to compare. A sweep keeps 48 bytes for each distinct score. With weights they take about 1.3 s and 7 s, however large the weights, and sampling weights keep 16 more bytes for each case.
+
+## Weights
+A weight is a whole number from 0 up. A case counts that many times in every count, rate, curve, cost and limit, and a pair counts as the product of its two weights. A case of weight 0 counts for nothing and gives no cutoff, though its score still mustn't be NaN. You have to say which kind your weights are, since that decides the uncertainty:
+
+| Kind | Use it when | Its uncertainty | That needs, of each outcome |
+|-|-|-|-|
+| `:repeats` | That many such cases were really seen, as in data that comes tallied. | That of the cases written out. | A total weight of 2. |
+| `:sampling` | One case was seen and stands for that many, as in a thinned sample. | Goes by the cases that were seen. NOTES.md has the formula. | Two cases of weight above 0. |
+
+Say that you kept every fraud, but only one honest order in 20. Each honest order then stands for 20:
+
+```stet
+import local/cutoffs { Costs, Sweep }
+
+fn main() {
+  scores = [0.9, 0.8, 0.6, 0.6, 0.3, 0.1]
+  is_fraud = [true, false, true, false, true, false]
+  weights = [1, 20, 1, 20, 1, 20]
+
+  sweep = Sweep.weighted(scores, is_fraud, weights, :sampling)
+  if sweep.cheapest(Costs { miss: 10, false_alarm: 1 }) is some(choice) {
+    Console.print("{choice.cutoff} costs {choice.cost}")  // at_least(0.9) costs 20
+  }
+
+  Console.print(sweep.estimate_area().standard_error.to_fixed(3))  // 0.283
+
+  rival = [5.0, 1.0, 4.0, 3.0, 2.0, 0.0]
+  comparison = cutoffs.compare_weighted(scores, rival, is_fraud, weights, :sampling)
+  if comparison.p_value is some(p) { Console.print(p.to_fixed(3)) }  // 0.264
+}
+```
+
+Without the weights you'd choose 0.3, which costs 40 on the live mix. As `:repeats` they'd give the right cutoff, but claim 60 honest orders where you saw 3, and so give too small a standard error (0.204) and p-value (0.067).
+
+**If your sampling weights have fractions,** multiply them all by one number, and round them. With 100, weights of 1, 2.5 and 33.333 become 100, 250 and 3333. Pick a number that's large enough for the rounding not to matter and for no weight to become 0, and that keeps the total within 10^12.
+- Counts and costs come out 100 times as large, so divide them by 100. Counts of pairs are 100 × 100 times as large. Leave the cost of each mistake as it is.
+- `max_flagged` is in the same units, so multiply it by 100 too. Leave the limits on rates as they are.
+- Rates, curves, areas, standard errors, p-values and the chosen cutoff don't change, apart from what the rounding does.
+- Use the same number for both outcomes, or you change the mix, and with it precision and the cheapest cutoff. Never scale `:repeats`, which would claim cases that nobody saw.
+
+Counts, pairs and costs are always exact. Past 2^52 pairs, which large weights soon reach, an area's `value()` may be off in its last digit, as in 0.8750000000000001.
 
 ## What's proved
-For all inputs:
+For all inputs, where a case with a weight counts as that many cases:
 - At every cutoff, the four counts are what going through the cases one at a time gives, and they add up to the number of cases.
 - Tied scores are never separated, and the rows include every way that a cutoff can divide the cases.
 - Each rate divides the right two counts, and is from 0 to 1. Each curve has the true rates of each of its rows, in order. The ROC curve goes from (0, 0) to (1, 1) and never turns back.
 - The area's counts of ordered, tied and all pairs are exactly what trying every pair gives, and `value()` is their fraction, by one division. Any `Area`, even one that you make, has a value from 0 to 1, for up to 2^60 pairs.
 - The chosen cutoff is one of the rows' and is within the limits, its counts and cost are true, and no cutoff within the limits costs less. Nor does one have fewer mistakes of one kind and no more of the other. Equal costs go to the fewest mistakes, and then to the fewest flagged.
 - You only get none if no cutoff is within the limits. The default limits rule nothing out.
-- Average precision and an area's standard error are worked out by their formulas, from the counts that trying every case or pair gives.
-- `compare` gives each scorer the estimate that it gets alone, and subtracts the areas as whole numbers. The difference's standard error is worked out by DeLong's formula, with each case paired with itself.
+- With either kind of weight, the rows, both curves, the area and the choice equal those that `Sweep.new` gives for the cases written out.
+- Average precision and an area's standard error are worked out by their formulas, from the counts that trying every case or pair gives. For sampling weights, the standard error's formula takes each case of weight above 0 once, with its own weight.
+- `compare` gives each scorer the estimate that it gets alone, and subtracts the areas as whole numbers. The difference's standard error is worked out by DeLong's formula, with each case paired with itself. `compare_weighted` does the same, by the formula for its kind of weight.
 - z is the difference over its standard error, and the p-value is `erfc(|z| / sqrt(2))`. Equal areas give 0 and 1. Otherwise both are none exactly when the standard error is 0.
-- Cases are refused exactly when they're bad, as listed above. The `Problem` is the first that applies, with the right numbers, and `compare` only blames the second scorer if the first is fine.
+- Cases are refused exactly when they're bad, as listed above. The `Problem` is the first that applies, with the right numbers, and a comparison only blames the second scorer if the first is fine, and so are any weights.
 - Every call ends, and none panics, as long as there's enough memory.
 
 The proofs stop at which float operations are done on which numbers. They don't say how near the result is to the real number, and they don't look inside Stet's `ExactSum` or check its `erfc`. They take Stet's own claims about sorting as given.
@@ -68,6 +113,9 @@ The proofs stop at which float operations are done on which numbers. They don't 
 ## What's only tested
 - That `value()` is the nearest float to the fraction, for up to 2^52 pairs, and that it's still from 0 to 1 past 2^60.
 - That the formulas in the claims are DeLong's, and that rounding doesn't spoil them or average precision. They're checked against the paper's covariances on generated cases, against Hanley and McNeil's CT ratings, and against exact answers for ten million cases.
+- That the formula in the claims for sampling weights is the one in NOTES.md, and that repeats give the estimates and comparisons of the cases written out, up to rounding. They're checked on generated cases, and against exact answers for four million cases that weigh a trillion.
+- That scaling one outcome's sampling weights changes no area, standard error or p-value beyond rounding, that equal ones within each outcome give the unweighted answers, and what scaling them all does to counts, costs and the choice.
+- That time and memory don't grow with the weights.
 - How many standard errors a confidence level needs, such as 1.96 for 0.95. That an interval reaches so far on each side, and stops at its bounds, is proved.
 - That no average precision, standard error, interval, z or p-value is NaN, that a p-value is from 0 to 1, and that a standard error is exactly 0 when there's no spread.
 - The default confidence, and the text of each `Problem`.

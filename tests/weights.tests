@@ -111,6 +111,22 @@ test "a sweep's answers are those of the cases written out" (
   expect sweep.cheapest(costs, limits) == expected.cheapest(costs, limits)
 }
 
+test "scaling every weight and the limit scales the counts and the cost, and keeps the choice" (
+  weights: [SmallWeight; 4],
+  max_flagged: SmallWeight,
+) {
+  factor = each(100, 40_000_000_000)
+  given = [1, 2] + weights.map(weight => Int(weight))
+  plain = sweep_six(given, :sampling)
+  scaled = sweep_six(given.map(weight => weight * factor), :sampling)
+  expect scaled.rows.map(row => copy four(row.counts)[..])
+    == plain.rows.map(row => four(row.counts).map(count => count * factor))
+  expect scaled.roc_curve() == plain.roc_curve()
+  expect scaled.precision_recall_curve() == plain.precision_recall_curve()
+  expect chosen(scaled, Limits { max_flagged: max_flagged * factor })
+    == chosen(plain, Limits { max_flagged }).map(((cutoff, cost)) => (cutoff, cost * factor))
+}
+
 test "bad weights are refused" {
   kind = each(WeightKind.all)
   expect sweep_six([1; 5], kind) fails :weight_count_differs(5, 6)

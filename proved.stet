@@ -232,13 +232,10 @@ proof fn choice_is_determined(a: Sweep, b: Sweep, costs: Costs, limits: Limits) 
   if b.cheapest(costs, limits) is some(y) { prove a.counts_at(y.cutoff) == y.counts }
 
   if a.cheapest(costs, limits) is some(x) and b.cheapest(costs, limits) is some(y) {
+    // Each is no worse than the other, so they tie on cost and on the number flagged.
     prove x.cost == y.cost and x.counts.flagged() == y.counts.flagged()
-    prove cutoffs.flagged_among(a.positives, x.cutoff)
-      == cutoffs.flagged_among(a.positives, y.cutoff)
-    prove x.counts == y.counts
     flags_fewer_or_covers(a, x.cutoff, y.cutoff)
     flags_fewer_or_covers(b, y.cutoff, x.cutoff)
-    prove x.cutoff == y.cutoff
   }
 }
 

@@ -47,6 +47,11 @@ pub fn Sweep.area(self) -> Area {
   }
 
   pairs = i128(totals.misses) * totals.correct_rejections
+
+  // The last row flags every positive case, so the loop's bound is now all the pairs.
+  prove @rows[@rows.size - 1].counts.hits == @positives.size
+  prove ordered_pairs + tied_pairs <= @positives.size * @negatives.size
+  prove pairs == @positives.size * @negatives.size
   prove ordered_pairs + tied_pairs <= pairs
   Area { ordered_pairs, tied_pairs, pairs }
 }

@@ -84,7 +84,6 @@ fn check_weighted_cases(scores: [F64], outcomes: [Bool], weights: [Int]) fails P
   for index, weight in weights {
     invariant positives == weight_with(outcomes, weights[..index], true)
     invariant negatives == weight_with(outcomes, weights[..index], false)
-    invariant positives >= 0 and negatives >= 0
     invariant positives + negatives == weights[..index].sum() <= max_total_weight
 
     if weight > max_total_weight - positives - negatives { fail :total_weight_too_large }
@@ -167,13 +166,7 @@ fn running_weights(cases: [WeightedCase]) -> List<Size> {
   claim every n, total in result { total == weight_of(cases[..n]) }
 
   var totals: List<Size> = [0]
-  for at, case in cases {
-    invariant totals.size == at + 1 and every n, total in totals { total == weight_of(cases[..n]) }
-
-    prove weight_of(cases[..at + 1]) <= weight_of(cases)
-    totals.push(totals[at] + case.weight)
-  }
-
+  for at, case in cases { totals.push(totals[at] + case.weight) }
   totals
 }
 

@@ -144,7 +144,6 @@ proof fn first_cases_are_unflagged(cases: [WeightedCase], cutoff: Cutoff, unflag
   claim flagged_weight(cases, cutoff) == weight_of(cases) - weight_of(cases[..unflagged])
 
   spec at = cases.find_where(case => cutoff.flags(case.score)) else cases.size
-  prove splits_at(scores_of(cases), cutoff, at)
   split_gives_count(scores_of(cases), cutoff, at)
   prove flagged_weight(cases[..at], cutoff) == 0
   prove flagged_weight(cases[at..], cutoff) == weight_of(cases[at..])

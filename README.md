@@ -1,7 +1,7 @@
 # cutoffs
 A Stet package that builds ROC and precision-recall curves from scored cases, compares two scorers by DeLong's method and picks the cheapest cutoff under stated costs.
 
-Add it to your project with `stet add PATH_TO_THIS_FOLDER local/cutoffs`, which takes about half a minute to check that it can't panic. Then:
+Add it to your project with `stet add PATH_TO_THIS_FOLDER local/cutoffs`, which takes about a minute to check that it can't panic. Then:
 
 ```stet
 import local/cutoffs { Costs, Limits, Sweep }

@@ -1,23 +1,25 @@
 # Notes
 
 ## Open questions
-- **Which problem does a weighted comparison report, if the weights are bad and so is the second scorer?** The weights', since the first scorer is checked for everything before the second, as it is without weights. So a negative weight is reported ahead of a NaN that only the second scorer has. The alternative is to check both scorers for each problem in turn.
+None.
 
 ## Rules that always hold
 1. At every cutoff, the four counts are the true ones, and add up to the number of cases, or to their total weight.
 2. Cases with the same score are never separated, and no way to cut the scores is left out.
 3. The area is the exact fraction of correctly ordered pairs, counting ties as half. A pair counts as the product of its two weights.
-4. The chosen cutoff is within my limits, and no cutoff within them costs less.
+4. The chosen cutoff is within my limits, and no cutoff within them costs less. If I ask for a number of places, that's one of my limits, here and in rule 5.
 5. I'm only told that no cutoff is within my limits when that's so.
 6. The uncertainty and the comparison are DeLong's, and pair each case with itself. For repeats they're those of the cases written out, up to rounding. For sampling weights they follow the formula below.
 7. Data that can't give an answer is refused with the reason. No case is dropped unless its weight is 0, and no answer is NaN.
 8. No call panics or runs forever.
 9. With either kind of weight, the counts, curves, area and chosen cutoff are exactly what I'd get by writing each case out as many times as its weight.
 10. Multiplying all of one outcome's sampling weights by the same number changes no area, standard error or p-value, beyond rounding. With equal sampling weights within each outcome, those are the unweighted ones.
+11. The cutoff that I get has no more places than I asked for. Written out with that many and read back, it's the same number.
+12. If no score has more places than I asked for, the answer is the one that I'd get without asking.
 
 ## Other rules
 - 0.0 and -0.0 are the same score.
-- A cutoff is always one of the given scores, or `:above_all`, and never a point between two scores.
+- A row's cutoff is one of the given scores, or `:above_all`, and never a point between two scores. So is the chosen cutoff, unless I ask for a number of places.
 - No cutoff flags a NaN, and a cutoff at NaN flags nothing.
 - An `Area` that a caller makes needs at least one pair, and no more ordered and tied pairs than pairs. `Counts` need a case of each outcome. Making any other panics, and reading one, as from JSON, fails.
 - An area below 0.5 is reported as it is. The scorer's direction is never guessed.
@@ -30,7 +32,12 @@
 - Two scorers with equal areas get a z of 0 and a p-value of 1, even if the standard error is 0. If their areas differ and it's 0, there's no z and no p-value.
 - A p-value that's too small for a float, as when z is over 39, is 0.
 - Of several problems, the one reported is the first of these: scores and outcomes differ in number, the number of weights differs, the first NaN, the first negative weight, too large a total weight, no positives, no negatives, too few cases.
-- A comparison checks the first scorer for all of those before the second, and doesn't say which scorer is at fault.
+- A comparison checks the first scorer and the weights for all of those before the second scorer, and doesn't say which scorer is at fault. So a negative weight is reported ahead of a NaN that only the second scorer has.
+
+### Decimal places
+- When I ask for the cheapest cutoff, I can say how many decimal places it may have, from 0 to 9. Any other number is treated like a limit that's out of range.
+- A number has at most that many places if it's what some decimal with that many places reads as. Whole numbers of any size have none, and nor do the two infinities.
+- Where several cutoffs with that many places flag the same cases, I get the highest. Cases of weight 0 play no part in that. Flagging nothing is always `:above_all`.
 
 ### Weights
 - A weight is a whole number from 0 up, and they add up to at most 10^12. The caller says whether they're repeats or sampling weights. Both scorers of a comparison share them.

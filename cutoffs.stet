@@ -20,6 +20,7 @@ part src/weights
 part src/written_out
 part src/curves
 part src/area
+part src/places
 part src/choice
 part src/normal
 part src/delong

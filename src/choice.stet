@@ -39,7 +39,15 @@ pub data Choice { cutoff: Cutoff, counts: Counts, cost: i128 }
 // Returns the permitted cutoff whose mistakes cost least on these cases, or none if the limits rule
 // out every cutoff. Of those that cost the same, it takes the one with the fewest mistakes, and
 // then the one that flags the fewest cases.
-pub fn Sweep.cheapest(self, costs: Costs, limits: Limits = Limits {}) -> Choice? {
+//
+// If you give `places`, only cutoffs with at most that many decimal places are permitted. The
+// cutoff then needn't be a score, and it's the highest of those that flag the same cases.
+pub fn Sweep.cheapest(
+  self,
+  costs: Costs,
+  limits: Limits = Limits {},
+  places: Places? = none,
+) -> Choice? {
   // The choice is permitted, and its counts and its cost are true.
   claim if result is some(choice) {
     choice.counts.are_true(choice.cutoff, @positives, @negatives)
@@ -105,10 +113,22 @@ pub fn Sweep.cheapest(self, costs: Costs, limits: Limits = Limits {}) -> Choice?
     }
 
     if best is some(leader) and not candidate.beats(leader) { continue }
-    best = candidate
+    best = Choice { ..candidate, cutoff: @cutoff_for(at, places) else continue }
   }
 
   best
+}
+
+// Returns the highest cutoff within these places that flags just what this row does, or none if
+// no number with so few places lies between the row's score and the next one down.
+fn Sweep.cutoff_for(self, at: Int, places: Places?) -> Cutoff? {
+  require 0 <= at < @rows.size
+
+  cutoff = @rows[at].cutoff
+  most = places else return cutoff
+  :at_least(score) = cutoff else return cutoff
+  rounded = Cutoff.at_least(round_down(score, most))
+  if @rows.get(at + 1) is some(next) and rounded.covers(next.cutoff) { none } else { rounded }
 }
 
 fn Choice.beats(self, other: Choice) -> Bool {

@@ -160,3 +160,20 @@ fn mean(xs: [F64]) -> F64 {
   for x in xs { total += x }
   total / F64(xs.size)
 }
+
+// Whether the number is the same once it's written out with this many places and read back.
+pub fn reads_back(number: F64, places: Int) -> Bool {
+  not number.is_finite() or number.to_fixed(places).to_float() == number
+}
+
+// Rounds down by dropping digits from the shortest decimal that reads as the number.
+pub fn drop_digits(number: F64, places: Int) -> F64 {
+  (digits, exponent) = number.decimal_digits() else return number
+  var kept = digits, scale = exponent
+  while scale < -places {
+    kept = kept.floor_div(10)
+    scale += 1
+  }
+
+  F64.from_decimal(kept, scale)
+}

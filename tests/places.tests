@@ -1,5 +1,6 @@
 import cutoffs { Choice, Costs, Counts, Cutoff, Limits, Places, Sweep, WeightKind }
-import ./model { six_outcomes }
+import random
+import ./model { Cases, Level, SmallWeight, drop_digits, reads_back, six_outcomes }
 
 const dear_misses = Costs { miss: 10, false_alarm: 1 }
 const scores: List<F64> = [0.913, 0.826, 0.647, 0.647, 0.358, 0.104]
@@ -81,4 +82,112 @@ test "a case of weight 0 neither blocks a cutoff nor lowers it" {
   outcomes = [true, false, true, false]
   sweep = Sweep.weighted([0.468, 0.462, 0.3, 0.1], outcomes, [1, 0, 0, 1], each(WeightKind.all))
   expect sweep.cheapest(dear_misses, places: 2) == choice(:at_least(0.46), [1, 0, 0, 1], 0)
+}
+
+// Checks the cutoff that flags just this score against what its digits say.
+fn expect_rounded_down(score: F64, places: Places) {
+  if score.is_nan() { return }
+  sweep = Sweep.new([score, -F64.infinity()], [true, false])
+  expected = drop_digits(score, places)
+  expect sweep.cheapest(dear_misses, places: places)?.cutoff == :at_least(expected)
+  expect reads_back(expected, places)
+  expect (expected == score) == reads_back(score, places)
+}
+
+// Checks the seven floats around this one, and their negatives.
+fn expect_rounded_down_near(score: F64, places: Places) {
+  for step in 0..7 {
+    near = F64.from_ordered_bits(score.ordered_bits() - 3 + u64(step))
+    expect_rounded_down(near, places)
+    expect_rounded_down(-near, places)
+  }
+}
+
+test "any score is rounded down as its digits are" (score: F64, places: Places) {
+  expect_rounded_down(score, places)
+}
+
+test "so are the floats around a decimal of any length" {
+  places = each(0..10)
+  var rng = random.new(1)
+  for bits in 1..57 {
+    for _ in 0..20 {
+      expect_rounded_down_near(F64.from_decimal(rng.below(1 << bits), -places), places)
+    }
+  }
+}
+
+test "so are those where floats get coarser than the decimals, and at the ends of their range" {
+  places = each(0..10)
+  for bits in 0..64 {
+    expect_rounded_down_near(F64(1.0).ldexp(bits), places)
+    expect_rounded_down_near(F64.from_decimal(1, -places).ldexp(bits), places)
+  }
+
+  for score in [0.0, F64.smallest_normal(), F64.max_value()] {
+    expect_rounded_down_near(score, places)
+  }
+}
+
+type Hundredths = Int where -30 <= it <= 30
+type Tenths = Int where 0 <= it <= 10
+type FewPlaces = Int where 0 <= it <= 2
+
+test "the choice is what trying every decimal from the top down gives" (
+  others: List<(Hundredths, Bool, SmallWeight)>,
+  positive: Hundredths,
+  negative: Hundredths,
+  kind: WeightKind,
+  places: FewPlaces,
+  miss: SmallWeight,
+  false_alarm: SmallWeight,
+  recall: Tenths,
+  max_flagged: u8?,
+) {
+  all = others + [(positive, true, 1), (negative, false, 1)]
+  given = Cases {
+    scores: all.map(case => F64.from_decimal(case.0, -2)),
+    outcomes: all.map(case => case.1),
+  }
+
+  weights = all.map(case => Int(case.2))
+  cases = given.written_out(weights)
+  decimals = List.filled_by(61, i => Cutoff.at_least(F64.from_decimal(30 - i, -places)))
+  var permitted = List<Choice>()
+  for cutoff in [Cutoff.above_all] + decimals {
+    counts = cases.counts_at(cutoff)
+    Counts { hits, misses, false_alarms, .. } = counts
+    if 10 * hits < recall * (hits + misses) { continue }
+    if max_flagged is some(most) and hits + false_alarms > most { continue }
+    permitted.push(Choice { cutoff, counts, cost: miss * misses + false_alarm * false_alarms })
+  }
+
+  permitted.sort_by(choice => (choice.cost, choice.counts.misses + choice.counts.false_alarms))
+  costs = Costs { miss, false_alarm }
+  limits = Limits {
+    min_recall: F64(recall) / 10.0,
+    max_flagged: max_flagged.map(most => Size(most)),
+  }
+
+  weighted = Sweep.weighted(given.scores, given.outcomes, weights, kind)
+  expect weighted.cheapest(costs, limits, places) == permitted.first()
+  expect Sweep.new(cases.scores, cases.outcomes).cheapest(costs, limits, places)
+    == permitted.first()
+}
+
+test "awkward scores give a cutoff that reads back, and the usual one if they all do" (
+  positive: Level,
+  negative: Level,
+  others: List<(Level, Bool)>,
+  places: Places,
+  miss: SmallWeight,
+  false_alarm: SmallWeight,
+) {
+  cases = Cases.of(positive, negative, others)
+  sweep = Sweep.new(cases.scores, cases.outcomes)
+  costs = Costs { miss, false_alarm }
+  chosen = sweep.cheapest(costs, places: places) else panic("flagging nothing is permitted")
+  expect chosen.counts == cases.counts_at(chosen.cutoff)
+  if chosen.cutoff is :at_least(lowest) { expect reads_back(lowest, places) }
+  if cases.scores.all(score => reads_back(score, places)) { expect sweep.cheapest(costs) == chosen }
 }

@@ -1,7 +1,7 @@
 // Laws that start from the caller's own lists, so that they don't rest on how a Sweep describes
 // its cases. This file is only here for its proofs, and users can't import it.
 
-import ./cutoffs { Costs, Counts, Cutoff, Limits, Sweep, WeightKind }
+import ./cutoffs { Costs, Counts, Cutoff, Limits, Places, Sweep, WeightKind }
 
 // No cutoff separates tied scores, or flags a case while it passes over a higher one.
 pub proof fn ties_stay_together(cutoff: Cutoff, a: F64, b: F64) {
@@ -39,6 +39,38 @@ pub proof fn no_limits_give_the_cheapest(sweep: Sweep, costs: Costs, cutoff: Cut
   default_limits_permit_everything(other)
 }
 
+// Nor is one who only asks for some places: there's always a choice, and it has no more.
+pub proof fn places_alone_give_a_choice(sweep: Sweep, costs: Costs, places: Places) {
+  claim sweep.cheapest(costs, places: places) is some(choice)
+    and cutoffs.fits(choice.cutoff, places)
+
+  default_limits_permit_everything(sweep.counts_at(:above_all))
+}
+
+// Asking for places that the scores already keep to changes nothing.
+pub proof fn enough_places_change_nothing(
+  sweep: Sweep,
+  costs: Costs,
+  limits: Limits,
+  places: Places,
+) {
+  require every score in sweep.positives { cutoffs.has_places(score, places) }
+  require every score in sweep.negatives { cutoffs.has_places(score, places) }
+
+  spec asked = sweep.cheapest(costs, limits, places)
+  spec usual = sweep.cheapest(costs, limits)
+  claim asked == usual
+
+  if asked is some(x) { prove sweep.counts_at(x.cutoff) == x.counts }
+
+  if usual is some(y) {
+    prove sweep.counts_at(y.cutoff) == y.counts
+    rows_have_places(sweep, places)
+  }
+
+  if asked is some(x) and usual is some(y) { prove x.counts == y.counts }
+}
+
 // With either kind of weight, a sweep answers as the unweighted sweep of the cases written out.
 pub proof fn weights_are_cases_written_out(
   scores: [F64],
@@ -49,6 +81,7 @@ pub proof fn weights_are_cases_written_out(
   all_outcomes: [Bool],
   costs: Costs,
   limits: Limits,
+  places: Places?,
 ) {
   require scores.size == weights.size, outcomes.size == weights.size
   require identical(all_scores, repeated(scores, weights))
@@ -59,7 +92,7 @@ pub proof fn weights_are_cases_written_out(
       and (if a.area() returns x and b.area() returns y { x == y })
       and a.roc_curve() == b.roc_curve()
       and a.precision_recall_curve() == b.precision_recall_curve()
-      and a.cheapest(costs, limits) == b.cheapest(costs, limits)
+      and a.cheapest(costs, limits, places) == b.cheapest(costs, limits, places)
   }
 
   if Sweep.weighted(scores, outcomes, weights, kind) returns a
@@ -68,7 +101,7 @@ pub proof fn weights_are_cases_written_out(
     selection_keeps_repeats(scores, outcomes, weights, false, weights.size)
     rows_are_determined(a, b)
     curves_are_determined(a, b)
-    choice_is_determined(a, b, costs, limits)
+    choice_is_determined(a, b, costs, limits, places)
   }
 }
 
@@ -223,32 +256,44 @@ proof fn curves_are_determined(a: Sweep, b: Sweep) {
   claim a.precision_recall_curve() == b.precision_recall_curve()
 }
 
-proof fn choice_is_determined(a: Sweep, b: Sweep, costs: Costs, limits: Limits) {
+proof fn choice_is_determined(a: Sweep, b: Sweep, costs: Costs, limits: Limits, places: Places?) {
   require have_same_cases(a, b), a.rows == b.rows
-  claim a.cheapest(costs, limits) == b.cheapest(costs, limits)
 
-  if a.cheapest(costs, limits) is some(x) { prove b.counts_at(x.cutoff) == x.counts }
+  spec of_a = a.cheapest(costs, limits, places)
+  spec of_b = b.cheapest(costs, limits, places)
+  claim of_a == of_b
 
-  if b.cheapest(costs, limits) is some(y) { prove a.counts_at(y.cutoff) == y.counts }
+  if of_a is some(x) { prove b.counts_at(x.cutoff) == x.counts }
 
-  if a.cheapest(costs, limits) is some(x) and b.cheapest(costs, limits) is some(y) {
-    // Each is no worse than the other, so they tie on cost and on the number flagged.
-    prove x.cost == y.cost and x.counts.flagged() == y.counts.flagged()
-    flags_fewer_or_covers(a, x.cutoff, y.cutoff)
-    flags_fewer_or_covers(b, y.cutoff, x.cutoff)
+  if of_b is some(y) { prove a.counts_at(y.cutoff) == y.counts }
+
+  if of_a is some(x) and of_b is some(y) {
+    // Each is no worse than the other, so they have the same counts, and each is the highest that
+    // does.
+    prove x.counts == y.counts
   }
 }
 
-// A row's cutoff is some case's score, so a cutoff that's higher flags fewer cases.
-proof fn flags_fewer_or_covers(sweep: Sweep, cutoff: Cutoff, other: Cutoff) {
-  require any row in sweep.rows { identical(row.cutoff, cutoff) }
-  claim if cutoff is :at_least(score) and not other.flags(score) {
-    cutoffs.flagged_among(sweep.positives, other) < cutoffs.flagged_among(sweep.positives, cutoff)
-      or cutoffs.flagged_among(sweep.negatives, other)
-        < cutoffs.flagged_among(sweep.negatives, cutoff)
-  }
+// A row's cutoff equals some case's score, so it has as few places.
+proof fn rows_have_places(sweep: Sweep, places: Places) {
+  require every score in sweep.positives { cutoffs.has_places(score, places) }
+  require every score in sweep.negatives { cutoffs.has_places(score, places) }
+  claim every row in sweep.rows { cutoffs.fits(row.cutoff, places) }
 
-  :at_least(score) = cutoff else return
-  prove (any each in sweep.positives { each == score })
-    or (any each in sweep.negatives { each == score })
+  prove every i, row in sweep.rows { cutoffs.fits(row.cutoff, places) } by {
+    if i > 0 and row.cutoff is :at_least(lowest) {
+      prove cutoffs.follows(sweep.rows[i - 1].cutoff, row.cutoff, sweep.positives, sweep.negatives)
+      member_has_places(sweep.positives, lowest, places)
+      member_has_places(sweep.negatives, lowest, places)
+    }
+  }
+}
+
+proof fn member_has_places(scores: [F64], number: F64, places: Places) {
+  require every score in scores { cutoffs.has_places(score, places) }
+  claim if (any score in scores { score == number }) { cutoffs.has_places(number, places) }
+
+  if scores.find_where(score => score == number) is some(at) {
+    prove cutoffs.has_places(scores[at], places)
+  }
 }

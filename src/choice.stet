@@ -52,13 +52,14 @@ pub fn Sweep.cheapest(
   claim if result is some(choice) {
     choice.counts.are_true(choice.cutoff, @positives, @negatives)
       and is_within(choice.counts, limits)
+      and fits(choice.cutoff, places)
       and choice.cost == cost_of(choice.counts, costs)
   }
 
   // If any cutoff is permitted, there's a choice, and it costs no more.
   claim every cutoff: Cutoff {
     other = @counts_at(cutoff)
-    if is_within(other, limits) {
+    if is_within(other, limits) and fits(cutoff, places) {
       result is some(choice) and choice.cost <= cost_of(other, costs)
     }
   }
@@ -66,20 +67,25 @@ pub fn Sweep.cheapest(
   // No mistake is needless, even one that costs nothing.
   claim every cutoff: Cutoff {
     other = @counts_at(cutoff)
-    if is_within(other, limits) and result is some(choice) {
+    if is_within(other, limits) and fits(cutoff, places) and result is some(choice) {
       not is_plainly_better(other, choice.counts)
     }
   }
 
-  // The cutoff is `:above_all` or one of the scores.
-  claim if result is some(choice) {
+  // Without places, the cutoff is `:above_all` or one of the scores.
+  claim if places is none and result is some(choice) {
     any row in @rows { identical(row.cutoff, choice.cutoff) }
+  }
+
+  // Of the cutoffs that flag the same cases, it's the highest. So flagging nothing is `:above_all`.
+  claim if result is some(choice) {
+    is_highest(choice.cutoff, choice.counts, places, @positives, @negatives)
   }
 
   // Equal costs go to the fewest mistakes, and then to the fewest flagged.
   claim every cutoff: Cutoff {
     other = @counts_at(cutoff)
-    if is_within(other, limits) and result is some(choice) {
+    if is_within(other, limits) and fits(cutoff, places) and result is some(choice) {
       is_no_worse(choice.counts, other, costs)
     }
   }
@@ -87,13 +93,20 @@ pub fn Sweep.cheapest(
   var best: Choice? = none
   for at, row in @rows {
     invariant every i in 0..at {
-      if is_within(@rows[i].counts, limits) {
+      if is_within(@rows[i].counts, limits) and @cutoff_for(i, places) is not none {
         best is some(choice) and is_no_worse(choice.counts, @rows[i].counts, costs)
       }
     }
 
     invariant if best is some(choice) {
       at > 0 and choice.counts.flagged() <= @rows[at - 1].counts.flagged()
+    }
+
+    invariant if best is some(choice) {
+      choice.counts.are_true(choice.cutoff, @positives, @negatives)
+        and choice.cost == cost_of(choice.counts, costs)
+        and fits(choice.cutoff, places)
+        and is_highest(choice.cutoff, choice.counts, places, @positives, @negatives)
     }
 
     if at > 0 {
@@ -104,16 +117,21 @@ pub fn Sweep.cheapest(
     candidate = Choice { cutoff: row.cutoff, counts: row.counts, cost: costs.total(row.counts) }
 
     // A later row flags no fewer cases, so it has to win on cost or mistakes.
-    prove if best is some(leader) {
-      if candidate.beats(leader) {
-        is_no_worse(row.counts, leader.counts, costs)
-      } else {
-        is_no_worse(leader.counts, row.counts, costs)
-      }
+    if best is some(leader) {
+      proof winner_is_no_worse(candidate, leader, costs)
     }
 
     if best is some(leader) and not candidate.beats(leader) { continue }
     best = Choice { ..candidate, cutoff: @cutoff_for(at, places) else continue }
+  }
+
+  prove every cutoff: Cutoff {
+    other = @counts_at(cutoff)
+    if best is some(choice) and is_plainly_better(other, choice.counts) {
+      not is_no_worse(choice.counts, other, costs)
+    }
+  } by {
+    if best is some(choice) { fewer_mistakes_win(@counts_at(cutoff), choice.counts, costs) }
   }
 
   best
@@ -123,6 +141,25 @@ pub fn Sweep.cheapest(
 // no number with so few places lies between the row's score and the next one down.
 fn Sweep.cutoff_for(self, at: Int, places: Places?) -> Cutoff? {
   require 0 <= at < @rows.size
+  spec counts = @rows[at].counts
+  claim if places is none { result is some(found) and identical(found, @rows[at].cutoff) }
+  claim if result is some(found) {
+    fits(found, places)
+      and counts.are_true(found, @positives, @negatives)
+      and is_highest(found, counts, places, @positives, @negatives)
+  }
+
+  claim if result is none {
+    every other: Cutoff {
+      not (fits(other, places) and counts.are_true(other, @positives, @negatives))
+    }
+  }
+
+  prove every other: Cutoff {
+    counts.are_true(other, @positives, @negatives) == @is_in_row(other, at)
+  } by {
+    counts_tell_the_row(self, other, at)
+  }
 
   cutoff = @rows[at].cutoff
   most = places else return cutoff
@@ -148,6 +185,25 @@ pub spec fn is_within(counts: Counts, limits: Limits) -> Bool {
     and flagged <= (limits.max_flagged else flagged)
 }
 
+// Whether the cutoff has no more decimal places than were asked for, if any were.
+pub spec fn fits(cutoff: Cutoff, places: Places?) -> Bool {
+  if cutoff is :at_least(lowest) and places is some(most) { has_places(lowest, most) } else { true }
+}
+
+// Whether no higher cutoff fits the places and has these counts. None is higher than `:above_all`.
+pub spec fn is_highest(
+  cutoff: Cutoff,
+  counts: Counts,
+  places: Places?,
+  positives: [F64],
+  negatives: [F64],
+) -> Bool {
+  :at_least(lowest) = cutoff else return true
+  every other: Cutoff {
+    if fits(other, places) and counts.are_true(other, positives, negatives) { other.flags(lowest) }
+  }
+}
+
 // Whether `a` is as good as `b` by cost, then by mistakes, and then by how many cases it flags.
 pub spec fn is_no_worse(a: Counts, b: Counts, costs: Costs) -> Bool {
   (cost_of(a, costs), a.misses + a.false_alarms, a.hits + a.false_alarms)
@@ -158,4 +214,48 @@ pub spec fn is_no_worse(a: Counts, b: Counts, costs: Costs) -> Bool {
 pub spec fn is_plainly_better(a: Counts, b: Counts) -> Bool {
   (a.misses < b.misses and a.false_alarms <= b.false_alarms)
     or (a.false_alarms < b.false_alarms and a.misses <= b.misses)
+}
+
+proof fn winner_is_no_worse(later: Choice, leader: Choice, costs: Costs) {
+  require later.cost == cost_of(later.counts, costs), leader.cost == cost_of(leader.counts, costs)
+  require leader.counts.flagged() <= later.counts.flagged()
+  claim if later.beats(leader) {
+    is_no_worse(later.counts, leader.counts, costs)
+  } else {
+    is_no_worse(leader.counts, later.counts, costs)
+  }
+}
+
+proof fn fewer_mistakes_win(a: Counts, b: Counts, costs: Costs) {
+  claim if is_plainly_better(a, b) { not is_no_worse(b, a, costs) }
+}
+
+// Whether the cutoff flags this row's score, and not the next row's.
+spec fn Sweep.is_in_row(self, cutoff: Cutoff, at: Int) -> Bool {
+  0 <= at < @rows.size
+    and cutoff.covers(@rows[at].cutoff)
+    and (at + 1 == @rows.size or not cutoff.covers(@rows[at + 1].cutoff))
+}
+
+proof fn counts_tell_the_row(sweep: Sweep, cutoff: Cutoff, at: Int) {
+  require 0 <= at < sweep.rows.size
+
+  spec row = sweep.rows[at]
+  claim row.counts.are_true(cutoff, sweep.positives, sweep.negatives) == sweep.is_in_row(cutoff, at)
+
+  equal_counts_flag_alike(cutoff, row.cutoff, sweep.positives)
+  equal_counts_flag_alike(cutoff, row.cutoff, sweep.negatives)
+  if at > 0 {
+    prove follows(sweep.rows[at - 1].cutoff, row.cutoff, sweep.positives, sweep.negatives)
+  }
+
+  if at + 1 < sweep.rows.size {
+    prove follows(row.cutoff, sweep.rows[at + 1].cutoff, sweep.positives, sweep.negatives)
+  }
+}
+
+// One of two cutoffs flags all that the other does, so they can't flag as many but different ones.
+proof fn equal_counts_flag_alike(a: Cutoff, b: Cutoff, scores: [F64]) {
+  claim (flagged_among(scores, a) == flagged_among(scores, b))
+    == every score in scores { a.flags(score) == b.flags(score) }
 }

@@ -16,21 +16,110 @@ const max_units = 1 << 53
 // Returns the highest number that has at most this many places and isn't above the score.
 fn round_down(score: F64, places: Places) -> F64 {
   require not score.is_nan()
+  claim has_places(result, places) and result <= score
+  claim every other: F64 {
+    if has_places(other, places) and other <= score { other <= result }
+  }
+
+  scale = powers_of_ten[places]
+  prove 10.pow(places)
+      == [1, 10, 100, 1000, 10000, 100000, 1000000, 10000000, 100000000, 1000000000][places] by {
+    cases places
+  }
+
+  prove scale == scale_of(places) by { cases places }
 
   // Floats this large are further apart than the decimals, so some decimal reads as each of them.
-  if score.abs() >= decimal(max_units, places) { return score }
+  if not is_countable(score, scale) { return score }
 
-  // The product is rounded, so it can be a unit off either way: 0.29 * 100 is under 29, and
-  // 0.7999999999999999 * 100 is 80. Each loop takes one step at most.
-  var units = (score * powers_of_ten[places]).floor().to_int() else never
-  while decimal(units, places) > score { units -= 1 }
-  while decimal(units + 1, places) <= score { units += 1 }
+  // Both operands are exact, so the division rounds just as reading the decimal does.
+  units = units_up_to(score, scale)
+  rounded = F64(units) / scale
+  proof is_highest_decimal(score, scale, units)
 
   // This keeps the sign of a score of -0.0.
-  rounded = decimal(units, places)
   if rounded == score { score } else { rounded }
 }
 
-// Returns what a decimal reads as, given its digits as a whole number. Up to `max_units` both
-// operands are exact, so the division rounds just as reading does.
-fn decimal(units: Int, places: Places) -> F64 { F64(units) / powers_of_ten[places] }
+fn is_countable(score: F64, scale: F64) -> Bool {
+  F64(-max_units) / scale < score < F64(max_units) / scale
+}
+
+// Returns the highest whole number that, divided by the scale, isn't above the score.
+fn units_up_to(score: F64, scale: F64) -> Int {
+  proved require 1.0 <= scale <= 1e9, is_countable(score, scale)
+  claim -max_units <= result < max_units
+  claim F64(result) / scale <= score < F64(result + 1) / scale
+
+  // The product is rounded, so it can be a unit off either way: 0.29 * 100 is under 29, and
+  // 0.7999999999999999 * 100 is 80. Each loop takes one step at most.
+  prove (score * scale).abs() <= 1e16
+  var units = (score * scale).floor().to_int() else never
+  while F64(units) / scale > score {
+    invariant -2 * max_units <= units <= 2 * max_units
+    decreases units + max_units
+
+    proof side_of_range(score, scale, units)
+    units -= 1
+  }
+
+  while F64(units + 1) / scale <= score {
+    invariant -2 * max_units <= units <= 2 * max_units and F64(units) / scale <= score
+    decreases max_units - units
+
+    proof side_of_range(score, scale, units + 1)
+    units += 1
+  }
+
+  proof side_of_range(score, scale, units)
+  proof side_of_range(score, scale, units + 1)
+  units
+}
+
+// Whether the number is what some decimal with this many places reads as.
+pub spec fn has_places(number: F64, places: Places) -> Bool { is_decimal(number, scale_of(places)) }
+
+pub spec fn scale_of(places: Places) -> F64 {
+  claim 1.0 <= result <= 1e9
+
+  F64(10.pow(places))
+}
+
+// Whether the number is a whole one divided by the scale, or is beyond all that a float can count.
+pub spec fn is_decimal(number: F64, scale: F64) -> Bool {
+  number <= F64(-(1 << 53)) / scale
+    or number >= F64(1 << 53) / scale
+    or any units in -(1 << 53)..=1 << 53 { number == F64(units) / scale }
+}
+
+proof fn is_highest_decimal(score: F64, scale: F64, units: Int) {
+  require 1.0 <= scale <= 1e9, is_countable(score, scale)
+  require -max_units <= units < max_units, F64(units) / scale <= score < F64(units + 1) / scale
+  claim is_decimal(F64(units) / scale, scale)
+  claim if F64(units) / scale == score { is_decimal(score, scale) }
+  claim every other: F64 {
+    if is_decimal(other, scale) and other <= score { other <= F64(units) / scale }
+  }
+
+  decimals_keep_order(-max_units, units, scale)
+  prove every k in -max_units..=max_units {
+    F64(k) / scale <= F64(units) / scale or F64(k) / scale > score
+  } by {
+    decimals_keep_order(k, units, scale)
+    decimals_keep_order(units + 1, k, scale)
+  }
+}
+
+proof fn side_of_range(score: F64, scale: F64, units: Int) {
+  require 1.0 <= scale <= 1e9, is_countable(score, scale), units.abs() <= 1 << 57
+  claim if units <= -max_units { F64(units) / scale < score }
+  claim if units >= max_units { F64(units) / scale > score }
+
+  decimals_keep_order(units, -max_units, scale)
+  decimals_keep_order(max_units, units, scale)
+}
+
+proof fn decimals_keep_order(a: Int, b: Int, scale: F64) {
+  require 1.0 <= scale <= 1e9, a.abs() <= 1 << 57, b.abs() <= 1 << 57
+  claim if a <= b { F64(a) / scale <= F64(b) / scale }
+}

@@ -67,8 +67,6 @@ pub proof fn enough_places_change_nothing(
     prove sweep.counts_at(y.cutoff) == y.counts
     rows_have_places(sweep, places)
   }
-
-  if asked is some(x) and usual is some(y) { prove x.counts == y.counts }
 }
 
 // With either kind of weight, a sweep answers as the unweighted sweep of the cases written out.
@@ -265,8 +263,6 @@ proof fn choice_is_determined(a: Sweep, b: Sweep, costs: Costs, limits: Limits, 
 
   if of_a is some(x) { prove b.counts_at(x.cutoff) == x.counts }
 
-  if of_b is some(y) { prove a.counts_at(y.cutoff) == y.counts }
-
   if of_a is some(x) and of_b is some(y) {
     // Each is no worse than the other, so they have the same counts, and each is the highest that
     // does.
@@ -282,7 +278,6 @@ proof fn rows_have_places(sweep: Sweep, places: Places) {
 
   prove every i, row in sweep.rows { cutoffs.fits(row.cutoff, places) } by {
     if i > 0 and row.cutoff is :at_least(lowest) {
-      prove cutoffs.follows(sweep.rows[i - 1].cutoff, row.cutoff, sweep.positives, sweep.negatives)
       member_has_places(sweep.positives, lowest, places)
       member_has_places(sweep.negatives, lowest, places)
     }

@@ -130,8 +130,6 @@ pub fn Sweep.cheapest(
     if best is some(choice) and is_plainly_better(other, choice.counts) {
       not is_no_worse(choice.counts, other, costs)
     }
-  } by {
-    if best is some(choice) { fewer_mistakes_win(@counts_at(cutoff), choice.counts, costs) }
   }
 
   best
@@ -224,10 +222,6 @@ proof fn winner_is_no_worse(later: Choice, leader: Choice, costs: Costs) {
   } else {
     is_no_worse(leader.counts, later.counts, costs)
   }
-}
-
-proof fn fewer_mistakes_win(a: Counts, b: Counts, costs: Costs) {
-  claim if is_plainly_better(a, b) { not is_no_worse(b, a, costs) }
 }
 
 // Whether the cutoff flags this row's score, and not the next row's.

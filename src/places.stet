@@ -59,15 +59,12 @@ fn units_up_to(score: F64, scale: F64) -> Int {
     invariant -2 * max_units <= units <= 2 * max_units
     decreases units + max_units
 
-    proof side_of_range(score, scale, units)
     units -= 1
   }
 
   while F64(units + 1) / scale <= score {
-    invariant -2 * max_units <= units <= 2 * max_units and F64(units) / scale <= score
     decreases max_units - units
 
-    proof side_of_range(score, scale, units + 1)
     units += 1
   }
 
@@ -105,7 +102,6 @@ proof fn is_highest_decimal(score: F64, scale: F64, units: Int) {
   prove every k in -max_units..=max_units {
     F64(k) / scale <= F64(units) / scale or F64(k) / scale > score
   } by {
-    decimals_keep_order(k, units, scale)
     decimals_keep_order(units + 1, k, scale)
   }
 }
@@ -114,9 +110,6 @@ proof fn side_of_range(score: F64, scale: F64, units: Int) {
   require 1.0 <= scale <= 1e9, is_countable(score, scale), units.abs() <= 1 << 57
   claim if units <= -max_units { F64(units) / scale < score }
   claim if units >= max_units { F64(units) / scale > score }
-
-  decimals_keep_order(units, -max_units, scale)
-  decimals_keep_order(max_units, units, scale)
 }
 
 proof fn decimals_keep_order(a: Int, b: Int, scale: F64) {

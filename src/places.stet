@@ -8,8 +8,6 @@ part of cutoffs
 // A number of decimal places. Check one that comes from outside with `Places.of`.
 pub type Places = Int where 0 <= it <= 9
 
-const powers_of_ten: [F64; 10] = [1e0, 1e1, 1e2, 1e3, 1e4, 1e5, 1e6, 1e7, 1e8, 1e9]
-
 // Every whole number up to this one is a float.
 const max_units = 1 << 53
 
@@ -21,15 +19,9 @@ fn round_down(score: F64, places: Places) -> F64 {
     if has_places(other, places) and other <= score { other <= result }
   }
 
-  scale = powers_of_ten[places]
-  prove 10.pow(places)
-      == [1, 10, 100, 1000, 10000, 100000, 1000000, 10000000, 100000000, 1000000000][places] by {
-    cases places
-  }
+  scale = F64(10.pow(places))
 
-  prove scale == scale_of(places) by { cases places }
-
-  // Floats this large are further apart than the decimals, so some decimal reads as each of them.
+  // Very large floats are further apart than the decimals, so some decimal reads as each of them.
   if not is_countable(score, scale) { return score }
 
   // Both operands are exact, so the division rounds just as reading the decimal does.
@@ -41,6 +33,7 @@ fn round_down(score: F64, places: Places) -> F64 {
   if rounded == score { score } else { rounded }
 }
 
+// Whether the score is within `max_units` steps of zero, where a step is 1 / scale.
 fn is_countable(score: F64, scale: F64) -> Bool {
   F64(-max_units) / scale < score < F64(max_units) / scale
 }
@@ -82,7 +75,8 @@ pub spec fn scale_of(places: Places) -> F64 {
   F64(10.pow(places))
 }
 
-// Whether the number is a whole one divided by the scale, or is beyond all that a float can count.
+// Whether the number is a whole one divided by the scale, or is so large that every float is a
+// decimal. That this agrees with writing it out and reading it back is only tested.
 pub spec fn is_decimal(number: F64, scale: F64) -> Bool {
   number <= F64(-(1 << 53)) / scale
     or number >= F64(1 << 53) / scale

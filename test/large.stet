@@ -41,6 +41,12 @@ fn main() {
   choice = sweep.cheapest(Costs { miss: 3, false_alarm: 1 }, Limits { max_flagged: 1000 })
   check("choice", choice?.counts.flagged() == 999 and choice?.cost == 3 * (half - 500) + 499)
 
+  // In thousandths, two places can only cut at every tenth score, and all of those are negative.
+  fine = Sweep.new(scores.map(score => score / 1000.0), outcomes)
+  tidy = fine.cheapest(Costs { miss: 3, false_alarm: 1 }, Limits { max_flagged: 1005 }, places: 2)
+  check("tidy cutoff", tidy?.cutoff == :at_least(F64(2 * half - 1000) / 1000.0))
+  check("tidy cutoff's cost", tidy?.cost == 3 * (half - 500) + 500)
+
   // This scorer gets one more pair wrong. Subtracting a covariance would lose the whole difference.
   nearly_alike = scores.map(score => if score == 1.0 { -1.0 } else { score })
   comparison = cutoffs.compare(scores, nearly_alike, outcomes)

@@ -53,6 +53,10 @@ fn check_sweep(sweep: Sweep, kind: WeightKind) {
   choice = sweep.cheapest(Costs { miss: 5, false_alarm: 1 }, limits)
   cost = 5 * (half - 1000) * positive_weight + 999 * negative_weight
   check("choice", kind, choice?.cost == cost)
+
+  // The scores are whole, so they all have few enough places.
+  tidy = sweep.cheapest(Costs { miss: 5, false_alarm: 1 }, limits, places: 9)
+  check("choice with places", kind, tidy == choice)
 }
 
 // Both outcomes spread alike here, and each one's spread is divided by its cases seen, less one.

@@ -39,7 +39,7 @@ A case is *positive* if its outcome is true. A cutoff *flags* each case whose sc
 | `sweep.area()` | The area under the ROC curve, as exact counts of ordered, tied and all pairs. `value()` makes it a float. |
 | `sweep.estimate_area(confidence)` | That area with DeLong's standard error and a confidence interval, 0.95 by default. |
 | `sweep.average_precision()` | The area under the precision-recall curve, taken as steps. |
-| `sweep.cheapest(costs, limits)` | The cheapest permitted cutoff with its counts and cost, or none if no cutoff is permitted. |
+| `sweep.cheapest(costs, limits, places)` | The cheapest permitted cutoff with its counts and cost, or none if no cutoff is permitted. `limits` and [`places`](#a-cutoff-that-you-can-type-in) are optional. |
 | `compare(first, second, outcomes, confidence)` | Both scorers' areas, their difference with its interval, z and a two-sided p-value. |
 | `compare_weighted(first, second, outcomes, weights, kind, confidence)` | The same, with weights that both scorers share. |
 
@@ -47,10 +47,36 @@ A case is *positive* if its outcome is true. A cutoff *flags* each case whose sc
 - **Costs** are whole numbers from 0 up, in any unit. If several cutoffs cost the same, you get the one with the fewest mistakes, and then the one that flags least.
 - **Bad cases** fail with a `Problem`: lists of different sizes, a NaN score, or no case of one outcome. Uncertainty and comparison need two cases of each. Infinite scores are fine.
 - **Bad weights** do too: too few or too many, a negative one, or a total over a trillion (10^12).
-- **A cost, limit or confidence that's out of range** panics where you make it. Check one from outside with `Cost.of`, `Rate.of`, `Size.of` (for `max_flagged`) or `Confidence.of`, which return none instead.
+- **A cost, limit, number of places or confidence that's out of range** panics where you make it. Check one from outside with `Cost.of`, `Rate.of`, `Size.of` (for `max_flagged`), `Places.of` or `Confidence.of`, which return none instead.
 - **Intervals** use the normal approximation, so they're too narrow for a few cases or an area near 0 or 1. A scorer that gets every pair right has an interval of just 1 to 1, however few the cases. A cutoff also tends to do worse on new cases than on those it was chosen on.
 
 On one core, 10 million distinct scores take about 0.3 s to sweep and 4 s to compare. A sweep keeps 48 bytes for each distinct score. With weights they take about 1.3 s and 7 s, however large the weights, and sampling weights keep 16 more bytes for each case.
+
+## A cutoff that you can type in
+To get a cutoff like 0.46 and not 0.46179761499798033, say how many decimal places it may have, from 0 to 9. This works along with the limits, and with either kind of weight.
+
+```stet
+import local/cutoffs { Costs, Limits, Sweep }
+
+fn main() {
+  scores = [0.913, 0.826, 0.647, 0.647, 0.358, 0.104]
+  sweep = Sweep.new(scores, [true, false, true, false, true, false])
+
+  costs = Costs { miss: 10, false_alarm: 1 }
+  if sweep.cheapest(costs, places: 2) is some(choice) {
+    Console.print("{choice.cutoff} costs {choice.cost}")  // at_least(0.35) costs 2
+  }
+
+  if sweep.cheapest(costs, Limits { max_flagged: 4 }, places: 2) is some(choice) {
+    Console.print("{choice.cutoff} costs {choice.cost}")  // at_least(0.64) costs 12
+  }
+}
+```
+
+- You get the cheapest of the cutoffs that have so few places, with its own counts and cost. It needn't be a score, or be near the usual answer. If so few places can't separate two scores, it may cost more, or none may meet your limits.
+- Of several that flag the same cases, you get the highest. Flagging nothing is still `:above_all`.
+- A number has at most two places if some decimal with two reads as it, like 0.29 or 0.5. Whole numbers of any size have none, and nor do the infinities.
+- `places: none` means any number of places. So stop if `Places.of` returns none, and don't pass that on.
 
 ## Weights
 A weight is a whole number from 0 up. A case counts that many times in every count, rate, curve, cost and limit, and a pair counts as the product of its two weights. A case of weight 0 counts for nothing and gives no cutoff, though its score still mustn't be NaN. You have to say which kind your weights are, since that decides the uncertainty:
@@ -99,9 +125,10 @@ For all inputs, where a case with a weight counts as that many cases:
 - Tied scores are never separated, and the rows include every way that a cutoff can divide the cases.
 - Each rate divides the right two counts, and is from 0 to 1. Each curve has the true rates of each of its rows, in order. The ROC curve goes from (0, 0) to (1, 1) and never turns back.
 - The area's counts of ordered, tied and all pairs are exactly what trying every pair gives, and `value()` is their fraction, by one division. Any `Area`, even one that you make, has a value from 0 to 1, for up to 2^60 pairs.
-- The chosen cutoff is one of the rows' and is within the limits, its counts and cost are true, and no cutoff within the limits costs less. Nor does one have fewer mistakes of one kind and no more of the other. Equal costs go to the fewest mistakes, and then to the fewest flagged.
+- Without `places`, the chosen cutoff is one of the rows' and is within the limits, its counts and cost are true, and no cutoff within the limits costs less. Nor does one have fewer mistakes of one kind and no more of the other. Equal costs go to the fewest mistakes, and then to the fewest flagged.
 - You only get none if no cutoff is within the limits. The default limits rule nothing out.
-- With either kind of weight, the rows, both curves, the area and the choice equal those that `Sweep.new` gives for the cases written out.
+- With `places`, the chosen cutoff has no more than that many, and is the highest such cutoff that flags the same cases. It needn't be a row's, but the rest of the last two points holds among the cutoffs with so few places. If no score has more, the answer equals the one without `places`. Here a number has p places if it's a whole number divided by 10^p, or is at least 2^53 / 10^p in size.
+- With either kind of weight, the rows, both curves, the area and the choice, with or without `places`, equal those that `Sweep.new` gives for the cases written out.
 - Average precision and an area's standard error are worked out by their formulas, from the counts that trying every case or pair gives. For sampling weights, the standard error's formula takes each case of weight above 0 once, with its own weight.
 - `compare` gives each scorer the estimate that it gets alone, and subtracts the areas as whole numbers. The difference's standard error is worked out by DeLong's formula, with each case paired with itself. `compare_weighted` does the same, by the formula for its kind of weight.
 - z is the difference over its standard error, and the p-value is `erfc(|z| / sqrt(2))`. Equal areas give 0 and 1. Otherwise both are none exactly when the standard error is 0.
@@ -115,9 +142,10 @@ The proofs stop at which float operations are done on which numbers. They don't 
 - That the formulas in the claims are DeLong's, and that rounding doesn't spoil them or average precision. They're checked against the paper's covariances on generated cases, against Hanley and McNeil's CT ratings, and against exact answers for ten million cases.
 - That the formula in the claims for sampling weights is the one in NOTES.md, and that repeats give the estimates and comparisons of the cases written out, up to rounding. They're checked on generated cases, and against exact answers for four million cases that weigh a trillion.
 - That scaling one outcome's sampling weights changes no area, standard error or p-value beyond rounding, that equal ones within each outcome give the unweighted answers, and what scaling them all does to counts, costs and the choice.
+- That the numbers which the proofs count as having p places are just those that are the same once they're written out with p places and read back. That's checked on generated floats, and on the floats around decimals of every length and around powers of two.
 - That time and memory don't grow with the weights.
 - How many standard errors a confidence level needs, such as 1.96 for 0.95. That an interval reaches so far on each side, and stops at its bounds, is proved.
 - That no average precision, standard error, interval, z or p-value is NaN, that a p-value is from 0 to 1, and that a standard error is exactly 0 when there's no spread.
 - The default confidence, and the text of each `Problem`.
 
-The costs, limits, confidence levels, `Counts` and `Area`s that you make are checked at run time, in your own code.
+The costs, limits, numbers of places, confidence levels, `Counts` and `Area`s that you make are checked at run time, in your own code.

@@ -63,10 +63,7 @@ pub proof fn enough_places_change_nothing(
 
   if asked is some(x) { prove sweep.counts_at(x.cutoff) == x.counts }
 
-  if usual is some(y) {
-    prove sweep.counts_at(y.cutoff) == y.counts
-    rows_have_places(sweep, places)
-  }
+  if usual is some(y) { rows_have_places(sweep, places) }
 }
 
 // With either kind of weight, a sweep answers as the unweighted sweep of the cases written out.

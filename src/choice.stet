@@ -102,6 +102,7 @@ pub fn Sweep.cheapest(
       at > 0 and choice.counts.flagged() <= @rows[at - 1].counts.flagged()
     }
 
+    // The best so far has its true counts and cost, and the highest cutoff that gives them.
     invariant if best is some(choice) {
       choice.counts.are_true(choice.cutoff, @positives, @negatives)
         and choice.cost == cost_of(choice.counts, costs)

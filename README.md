@@ -120,22 +120,37 @@ Without the weights you'd choose 0.3, which costs 40 on the live mix. As `:repea
 Counts, pairs and costs are always exact. Past 2^52 pairs, which large weights soon reach, an area's `value()` may be off in its last digit, as in 0.8750000000000001.
 
 ## What's proved
-For all inputs, where a case with a weight counts as that many cases:
+These hold for all inputs. A case with a weight counts as that many cases.
+
+**Counts, curves and area**
 - At every cutoff, the four counts are what going through the cases one at a time gives, and they add up to the number of cases.
 - Tied scores are never separated, and the rows include every way that a cutoff can divide the cases.
 - Each rate divides the right two counts, and is from 0 to 1. Each curve has the true rates of each of its rows, in order. The ROC curve goes from (0, 0) to (1, 1) and never turns back.
-- The area's counts of ordered, tied and all pairs are exactly what trying every pair gives, and `value()` is their fraction, by one division. Any `Area`, even one that you make, has a value from 0 to 1, for up to 2^60 pairs.
-- Without `places`, the chosen cutoff is one of the rows' and is within the limits, its counts and cost are true, and no cutoff within the limits costs less. Nor does one have fewer mistakes of one kind and no more of the other. Equal costs go to the fewest mistakes, and then to the fewest flagged.
-- You only get none if no cutoff is within the limits. The default limits rule nothing out.
-- With `places`, the chosen cutoff has no more than that many, and is the highest such cutoff that flags the same cases. It needn't be a row's, but the rest of the last two points holds among the cutoffs with so few places. If no score has more, the answer equals the one without `places`. Here a number has p places if it's a whole number divided by 10^p, or is at least 2^53 / 10^p in size.
-- With either kind of weight, the rows, both curves, the area and the choice, with or without `places`, equal those that `Sweep.new` gives for the cases written out.
-- Average precision and an area's standard error are worked out by their formulas, from the counts that trying every case or pair gives. For sampling weights, the standard error's formula takes each case of weight above 0 once, with its own weight.
-- `compare` gives each scorer the estimate that it gets alone, and subtracts the areas as whole numbers. The difference's standard error is worked out by DeLong's formula, with each case paired with itself. `compare_weighted` does the same, by the formula for its kind of weight.
-- z is the difference over its standard error, and the p-value is `erfc(|z| / sqrt(2))`. Equal areas give 0 and 1. Otherwise both are none exactly when the standard error is 0.
-- Cases are refused exactly when they're bad, as listed above. The `Problem` is the first that applies, with the right numbers, and a comparison only blames the second scorer if the first is fine, and so are any weights.
-- Every call ends, and none panics, as long as there's enough memory.
+- The area's counts of ordered, tied and all pairs are exactly what trying every pair gives. `value()` is the share of pairs that are ordered, with ties as half. It's from 0 to 1 for any `Area` of up to 2^60 pairs, even one that you make.
 
-The proofs stop at which float operations are done on which numbers. They don't say how near the result is to the real number, and they don't look inside Stet's `ExactSum` or check its `erfc`. They take Stet's own claims about sorting as given.
+**The cheapest cutoff.** A cutoff is *permitted* if it's within your limits, and has no more places than you asked for.
+- The chosen cutoff is permitted, its counts and cost are true, and no permitted cutoff costs less.
+- Equal costs go to the fewest mistakes, and then to the fewest flagged. So you never get a needless mistake, even one that costs nothing.
+- Of the permitted cutoffs that flag the same cases, you get the highest. Without `places`, that's one of the scores or `:above_all`.
+- You only get none if no cutoff is permitted. The default limits rule nothing out.
+- If no score has more places than you asked for, you get the same answer as without asking.
+
+**Weights**
+- With either kind, the rows, both curves, the area and the chosen cutoff are those that you'd get by writing each case out as many times as its weight.
+
+**Average precision, uncertainty and comparison**
+- Average precision and an area's standard error are worked out by their formulas, from the counts that trying every case or pair gives. The formula for sampling weights takes each case of weight above 0 once, with its own weight.
+- A comparison, with or without weights, gives each scorer the estimate that it gets alone. It subtracts the areas as whole numbers of pairs. The formula for the difference's standard error pairs each case with itself.
+- Equal areas give a z of 0 and a p-value of 1. Unequal areas with a standard error of 0 give neither. Otherwise z is the difference over its standard error, and the p-value is `erfc(|z| / sqrt(2))`.
+
+**Bad input**
+- Cases and weights are refused exactly when they're bad, as listed under [Calls](#calls). You get the first `Problem` that applies, in NOTES.md's order, with the right numbers. A comparison checks the first scorer and the weights before the second scorer.
+- Every call ends, and none panics, as long as there's enough memory. But your own code panics if it makes a cost, limit, number of places, confidence, `Counts` or `Area` that's out of range, even as the argument of a call.
+
+**Where the proofs stop**
+- They say which float operations are done on which numbers, and not how near the result is to the real number. That the formulas are the right ones, such as DeLong's, is only tested.
+- They count a number as having p places if it's a whole number divided by 10^p, or so large that floats are further apart than such decimals. That a cutoff is the same number once you've written it out and read it back is only tested.
+- They take Stet's own sorting, `ExactSum` and `erfc` on trust.
 
 ## What's only tested
 - That `value()` is the nearest float to the fraction, for up to 2^52 pairs, and that it's still from 0 to 1 past 2^60.
@@ -147,5 +162,3 @@ The proofs stop at which float operations are done on which numbers. They don't 
 - How many standard errors a confidence level needs, such as 1.96 for 0.95. That an interval reaches so far on each side, and stops at its bounds, is proved.
 - That no average precision, standard error, interval, z or p-value is NaN, that a p-value is from 0 to 1, and that a standard error is exactly 0 when there's no spread.
 - The default confidence, and the text of each `Problem`.
-
-The costs, limits, numbers of places, confidence levels, `Counts` and `Area`s that you make are checked at run time, in your own code.

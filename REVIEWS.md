@@ -23,3 +23,19 @@ You've already chosen to keep these two:
 
 3. **A standard error of 0 claims certainty.** The scores 4, 3, 2, 1 with outcomes true, true, false, false get a 95% interval of 1 to 1. So does their lead over the opposite scorer, though it has no p-value.
 4. **A precision that no score reaches gives a choice, and not none.** The scores 0.9, 0.8, 0.6, 0.1 with outcomes false, true, true, false and a `min_precision` of 0.9 give `:above_all`. A caller who only checks for none goes live with a rule that flags nothing.
+
+## 2027-01-07, a second review, at a3fd3d6
+**No bug found.** I looked where the first review didn't.
+
+### What I tried
+- **1,152 inputs of 15 to 131,073 cases,** with sizes at and next to each power of two, where a sort may change its method. They had 12 shapes, such as random bits, neighboring floats, mostly 0.0 and -0.0, and saturated probabilities, with no weights or either kind. The rows, areas, estimates, comparisons and choices all agreed with a separate model in exact fractions.
+- **Intervals and p-values against 60-digit arithmetic,** for confidences from 1e-300 to the last float below 1, and for z up to 41. All agreed. A p-value first becomes 0 at a z of about 38.5.
+- **Other builds.** JavaScript, WebAssembly and a development build printed just what the native build did, on the 1,044 smaller inputs. A project that adds the package passes `stet release` and `stet prove deps`.
+- **JSON.** Choices, curves and comparisons read back the same, even with an infinite cutoff. Limits, places, confidences and counts that are out of range are refused as they're read.
+- **Memory, time and sharing.** A sweep keeps the 48 and 16 bytes that README.md gives, and 200,000 small comparisons leak nothing. On 10 million scores, `cheapest` without places takes 0.08 to 0.17 s, against 0.08 to 0.15 s before the ticket, and at most 0.25 s with places. Eight tasks that share a sweep get the answers that they get alone.
+- **Whether 95% means 95%,** on at least 2,000 simulated studies of each design, with a known area and two equally good scorers. With no weights, with one negative case in 20 kept, and with one low-scoring negative in 50 kept, about 95% of intervals held the true area and about 5% of p-values were under 0.05. One design did worse, and is point 5.
+
+### For the owner to decide
+Points 1 to 4 above still stand. This one follows the formula in NOTES.md, so it isn't a bug.
+
+5. **If a few cases carry most of an outcome's sampling weight, intervals are too narrow and p-values too small, however many other cases there are.** I kept all 400 positives, and of 4,000 negatives all the high-scoring ones and one in 1,000 of the rest. That's about 1,040 cases, of which about three weigh 1,000. The 95% interval held the true area 84% of the time, and equally good scorers got a p-value under 0.05 in 25% of studies. For a small example, take positives at 0.9, 0.8, 0.7 and 0.6 and negatives at 0.95 and 0.75, each of weight 1, and a negative at 0.1 of weight 1,000. The interval is 0.994 to 1, which rests on that one case. README.md warns of "a few cases", but a user with a thousand won't think that's them. Should it warn of uneven weights too, or should an estimate say how many cases it's really worth?

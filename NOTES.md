@@ -16,6 +16,7 @@ None.
 10. Multiplying all of one outcome's sampling weights by the same number changes no area, standard error or p-value, beyond rounding. With equal sampling weights within each outcome, those are the unweighted ones.
 11. The cutoff that I get has no more places than I asked for. Written out with that many and read back, it's the same number.
 12. If no score has more places than I asked for, the answer is the one that I'd get without asking.
+13. A limit or number of places that failed its check never gets me a cutoff. Passing on what the check returned doesn't compile.
 
 ## Other rules
 - 0.0 and -0.0 are the same score.
@@ -24,6 +25,7 @@ None.
 - An `Area` that a caller makes needs at least one pair, and no more ordered and tied pairs than pairs. `Counts` need a case of each outcome. Making any other panics, and reading one, as from JSON, fails.
 - An area below 0.5 is reported as it is. The scorer's direction is never guessed.
 - The limits are a floor on recall, a floor on precision, a ceiling on the false alarm rate and a ceiling on the number flagged.
+- `no_limit` is the number 2^57 + 1, which is more than any counts can flag. Apart from it, `max_flagged` is from 0 to 2^56.
 - A limit is compared with the rate as the package reports it, so 4 hits out of 5 meet a `min_recall` of 0.8.
 - Flagging nothing meets any floor on precision, so a precision that no score reaches gives `:above_all`. A floor on recall rules that out.
 - Costs are whole numbers, so that rounding never decides which cutoff is cheapest.
@@ -35,7 +37,7 @@ None.
 - A comparison checks the first scorer and the weights for all of those before the second scorer, and doesn't say which scorer is at fault. So a negative weight is reported ahead of a NaN that only the second scorer has.
 
 ### Decimal places
-- When I ask for the cheapest cutoff, I can say how many decimal places it may have, from 0 to 9. Any other number is treated like a limit that's out of range.
+- When I ask for the cheapest cutoff, I can say how many decimal places it may have, from 0 to 9. Any other number but `no_limit` is treated like a limit that's out of range.
 - A number has at most that many places if it's what some decimal with that many places reads as. Whole numbers of any size have none, and nor do the two infinities.
 - Where several cutoffs with that many places flag the same cases, I get the highest. Cases of weight 0 play no part in that. Flagging nothing is always `:above_all`.
 

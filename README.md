@@ -47,7 +47,7 @@ A case is *positive* if its outcome is true. A cutoff *flags* each case whose sc
 - **Costs** are whole numbers from 0 up, in any unit. If several cutoffs cost the same, you get the one with the fewest mistakes, and then the one that flags least.
 - **Bad cases** fail with a `Problem`: lists of different sizes, a NaN score, or no case of one outcome. Uncertainty and comparison need two cases of each. Infinite scores are fine.
 - **Bad weights** do too: too few or too many, a negative one, or a total over a trillion (10^12).
-- **A cost, limit, number of places or confidence that's out of range** panics where you make it. Check one from outside with `Cost.of`, `Rate.of`, `Size.of` (for `max_flagged`), `Places.of` or `Confidence.of`, which return none instead.
+- **A cost, limit, number of places or confidence that's out of range** panics where you make it. So [check one that comes from outside](#numbers-from-outside).
 - **Intervals** use the normal approximation, so they're too narrow for a few cases or an area near 0 or 1. A scorer that gets every pair right has an interval of just 1 to 1, however few the cases. A cutoff also tends to do worse on new cases than on those it was chosen on.
 
 On one core, 10 million distinct scores take about 0.3 s to sweep and 4 s to compare. A sweep keeps 48 bytes for each distinct score. With weights they take about 1.3 s and 7 s, however large the weights, and sampling weights keep 16 more bytes for each case.
@@ -76,7 +76,37 @@ fn main() {
 - You get the cheapest of the cutoffs that have so few places, with its own counts and cost. It needn't be a score, or be near the usual answer. If so few places can't separate two scores, it may cost more, or none may meet your limits.
 - Of several that flag the same cases, you get the highest. Flagging nothing is still `:above_all`.
 - A number has at most two places if some decimal with two reads as it, like 0.29 or 0.5. Whole numbers of any size have none, and nor do the infinities.
-- `places: none` means any number of places. So stop if `Places.of` returns none, and don't pass that on.
+
+## Numbers from outside
+Check a number with `Cost.of`, `Rate.of`, `Size.of` (for `max_flagged`), `Places.of` or `Confidence.of`. Each returns none if it's out of range, and your program won't compile until it says what happens then.
+
+If you only sometimes have a `max_flagged` or `places`, pass `no_limit` when you have none. That's the same as leaving it out.
+
+```stet
+import local/cutoffs { Choice, Costs, Limits, Places, Sweep, no_limit }
+
+type BadSetting = budget | places
+
+// There's always a budget, but only sometimes a number of places.
+fn choose(sweep: Sweep, budget: Int, digits: Int?) -> Choice? {
+  max_flagged = Size.of(budget) else fail BadSetting.budget
+  places = if digits is some(n) { Places.of(n) else fail BadSetting.places } else { no_limit }
+  sweep.cheapest(Costs { miss: 10, false_alarm: 1 }, Limits { max_flagged }, places)
+}
+
+fn main() {
+  scores = [0.913, 0.826, 0.647, 0.647, 0.358, 0.104]
+  sweep = Sweep.new(scores, [true, false, true, false, true, false])
+
+  if choose(sweep, 4, none) is some(choice) { Console.print("{choice.cutoff}") }  // at_least(0.647)
+  if choose(sweep, 4, 2) is some(choice) { Console.print("{choice.cutoff}") }  // at_least(0.64)
+  _ = choose(sweep, -1, none) catch e { Console.print("bad {e}") }  // bad budget
+}
+```
+
+- Don't write `Size.of(budget) else no_limit`, which turns an overspent budget into an endless one.
+- Neither takes none, so write `no_limit` where you had `max_flagged: none` or `places: none`.
+- Saved `Limits` are checked as they're read. A `max_flagged` that's left out of JSON is no limit. One that was saved as none, which is `null` in JSON and how Stet's binary format wrote one that was left out, is refused, so save those limits again.
 
 ## Weights
 A weight is a whole number from 0 up. A case counts that many times in every count, rate, curve, cost and limit, and a pair counts as the product of its two weights. A case of weight 0 counts for nothing and gives no cutoff, though its score still mustn't be NaN. You have to say which kind your weights are, since that decides the uncertainty:
@@ -161,4 +191,5 @@ These hold for all inputs. A case with a weight counts as that many cases.
 - That time and memory don't grow with the weights.
 - How many standard errors a confidence level needs, such as 1.96 for 0.95. That an interval reaches so far on each side, and stops at its bounds, is proved.
 - That no average precision, standard error, interval, z or p-value is NaN, that a p-value is from 0 to 1, and that a standard error is exactly 0 when there's no spread.
+- That passing on a failed check doesn't compile, and that a number that's out of range stops your program. That's tried for every cost, limit, number of places and confidence.
 - The default confidence, and the text of each `Problem`.

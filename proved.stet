@@ -1,7 +1,7 @@
 // Laws that start from the caller's own lists, so that they don't rest on how a Sweep describes
 // its cases. This file is only here for its proofs, and users can't import it.
 
-import ./cutoffs { Costs, Counts, Cutoff, Limits, Places, Sweep, WeightKind }
+import ./cutoffs { Costs, Counts, Cutoff, Limits, MaxPlaces, Places, Sweep, WeightKind }
 
 // No cutoff separates tied scores, or flags a case while it passes over a higher one.
 pub proof fn ties_stay_together(cutoff: Cutoff, a: F64, b: F64) {
@@ -76,7 +76,7 @@ pub proof fn weights_are_cases_written_out(
   all_outcomes: [Bool],
   costs: Costs,
   limits: Limits,
-  places: Places?,
+  places: MaxPlaces,
 ) {
   require scores.size == weights.size, outcomes.size == weights.size
   require identical(all_scores, repeated(scores, weights))
@@ -251,7 +251,7 @@ proof fn curves_are_determined(a: Sweep, b: Sweep) {
   claim a.precision_recall_curve() == b.precision_recall_curve()
 }
 
-proof fn choice_is_determined(a: Sweep, b: Sweep, costs: Costs, limits: Limits, places: Places?) {
+proof fn choice_is_determined(a: Sweep, b: Sweep, costs: Costs, limits: Limits, places: MaxPlaces) {
   require have_same_cases(a, b), a.rows == b.rows
 
   spec of_a = a.cheapest(costs, limits, places)

@@ -16,12 +16,23 @@ pub fn Costs.total(self, counts: Counts) -> i128 {
 // A share, such as 0.95. Check one that comes from outside with `Rate.of`.
 pub type Rate = F64 where 0.0 <= it <= 1.0
 
+// A `max_flagged` or `places` that rules nothing out, since no counts flag so many cases and no
+// float has so many places. Those two mustn't be optional: a check that fails returns none, which
+// would then pass for no limit.
+pub const no_limit: Int = (1 << 57) + 1
+
+// A Size, or `no_limit`. Check one that comes from outside with `Size.of`.
+pub type MaxFlagged = Int where 0 <= it <= 1 << 56 or it == no_limit
+
+// A Places, or `no_limit`. Check one that comes from outside with `Places.of`.
+pub type MaxPlaces = Int where 0 <= it <= 9 or it == no_limit
+
 // A cutoff is permitted if it meets all of these. The defaults rule nothing out.
 pub data Limits {
   min_recall: Rate = 0.0,
   min_precision: Rate = 0.0,
   max_false_alarm_rate: Rate = 1.0,
-  max_flagged: Size? = none,
+  max_flagged: MaxFlagged = no_limit,
 }
 
 // A limit is compared with the rate as `Counts` reports it. So 4 hits out of 5 meet a `min_recall`
@@ -29,7 +40,7 @@ pub data Limits {
 pub fn Limits.permits(self, counts: Counts) -> Bool {
   claim result == is_within(counts, self)
 
-  if @max_flagged is some(most) and counts.flagged() > most { return false }
+  if counts.flagged() > @max_flagged { return false }
   if counts.precision() is some(precision) and precision < @min_precision { return false }
   counts.recall() >= @min_recall and counts.false_alarm_rate() <= @max_false_alarm_rate
 }
@@ -46,7 +57,7 @@ pub fn Sweep.cheapest(
   self,
   costs: Costs,
   limits: Limits = Limits {},
-  places: Places? = none,
+  places: MaxPlaces = no_limit,
 ) -> Choice? {
   // The choice is permitted, and its counts and its cost are true.
   claim if result is some(choice) {
@@ -73,7 +84,7 @@ pub fn Sweep.cheapest(
   }
 
   // Without places, the cutoff is `:above_all` or one of the scores.
-  claim if places is none and result is some(choice) {
+  claim if places == no_limit and result is some(choice) {
     any row in @rows { identical(row.cutoff, choice.cutoff) }
   }
 
@@ -138,10 +149,10 @@ pub fn Sweep.cheapest(
 
 // Returns the highest cutoff within these places that flags just what this row does, or none if
 // no number with so few places lies between the row's score and the next one down.
-fn Sweep.cutoff_for(self, at: Int, places: Places?) -> Cutoff? {
+fn Sweep.cutoff_for(self, at: Int, places: MaxPlaces) -> Cutoff? {
   require 0 <= at < @rows.size
   spec counts = @rows[at].counts
-  claim if places is none { result is some(found) and identical(found, @rows[at].cutoff) }
+  claim if places == no_limit { result is some(found) and identical(found, @rows[at].cutoff) }
   claim if result is some(found) {
     fits(found, places)
       and counts.are_true(found, @positives, @negatives)
@@ -161,9 +172,9 @@ fn Sweep.cutoff_for(self, at: Int, places: Places?) -> Cutoff? {
   }
 
   cutoff = @rows[at].cutoff
-  most = places else return cutoff
+  if places == no_limit { return cutoff }
   :at_least(score) = cutoff else return cutoff
-  rounded = Cutoff.at_least(round_down(score, most))
+  rounded = Cutoff.at_least(round_down(score, places))
   if @rows.get(at + 1) is some(next) and rounded.covers(next.cutoff) { none } else { rounded }
 }
 
@@ -181,19 +192,19 @@ pub spec fn is_within(counts: Counts, limits: Limits) -> Bool {
   F64(counts.hits) / F64(counts.hits + counts.misses) >= limits.min_recall
     and F64(counts.false_alarms) / F64(negatives) <= limits.max_false_alarm_rate
     and (flagged == 0 or F64(counts.hits) / F64(flagged) >= limits.min_precision)
-    and flagged <= (limits.max_flagged else flagged)
+    and flagged <= limits.max_flagged
 }
 
 // Whether the cutoff has no more decimal places than were asked for, if any were.
-pub spec fn fits(cutoff: Cutoff, places: Places?) -> Bool {
-  if cutoff is :at_least(lowest) and places is some(most) { has_places(lowest, most) } else { true }
+pub spec fn fits(cutoff: Cutoff, places: MaxPlaces) -> Bool {
+  if cutoff is :at_least(lowest) and places != no_limit { has_places(lowest, places) } else { true }
 }
 
 // Whether no higher cutoff fits the places and has these counts. None is higher than `:above_all`.
 pub spec fn is_highest(
   cutoff: Cutoff,
   counts: Counts,
-  places: Places?,
+  places: MaxPlaces,
   positives: [F64],
   negatives: [F64],
 ) -> Bool {

@@ -1,4 +1,4 @@
-import cutoffs { Choice, Cost, Costs, Counts, Cutoff, Limits, Rate, Sweep }
+import cutoffs { Choice, Cost, Costs, Counts, Cutoff, Limits, Rate, Sweep, no_limit }
 import ./model { Cases, Level, six_cases }
 
 fn chosen(costs: Costs, limits: Limits = Limits {}) -> Cutoff? {
@@ -38,6 +38,12 @@ test "the default limits permit the worst rates and the most flagged" {
   most = 1 << 56
   hits = each(0, 1, most)
   expect Limits {}.permits(Counts { hits, misses: most, false_alarms: most, correct_rejections: 0 })
+}
+
+test "a limit that's only sometimes there is `no_limit` when it isn't" {
+  (budget, cutoff) = each((Size.of(4), 0.6), (none, 0.3))
+  max_flagged = budget else no_limit
+  expect chosen(dear_misses, Limits { max_flagged }) == :at_least(cutoff)
 }
 
 test "a tie isn't split to fill the room that's left" {
@@ -112,7 +118,7 @@ test "the choice is what trying every cutoff in whole numbers gives" (
     min_recall: F64(recall) / 10.0,
     min_precision: F64(precision) / 10.0,
     max_false_alarm_rate: F64(10 - specificity) / 10.0,
-    max_flagged: max_flagged.map(most => Size(most)),
+    max_flagged: max_flagged.map(Int) else no_limit,
   }
 
   sweep = Sweep.new(cases.scores, cases.outcomes)

@@ -1,4 +1,4 @@
-import cutoffs { Choice, Costs, Counts, Cutoff, Limits, Places, Sweep, WeightKind }
+import cutoffs { Choice, Costs, Counts, Cutoff, Limits, Places, Sweep, WeightKind, no_limit }
 import random
 import ./model { Cases, Level, SmallWeight, drop_digits, reads_back, six_outcomes }
 
@@ -11,7 +11,7 @@ fn choice(cutoff: Cutoff, counts: [Int; 4], cost: Int) -> Choice {
 }
 
 // The choice for one positive case with this score, and a negative one at -7.5.
-fn chosen_for(score: F64, places: Places?) -> Choice? {
+fn chosen_for(score: F64, places: Places) -> Choice? {
   Sweep.new([-7.5, score], [false, true]).cheapest(dear_misses, places: places)
 }
 
@@ -29,6 +29,23 @@ test "places work along with the limits" {
   expect sweep.cheapest(dear_misses, Limits { max_flagged: 4, min_recall: 1.0 }, places: 2) is none
   expect sweep.cheapest(dear_misses, Limits { max_flagged: 0 }, places: 2)
     == choice(:above_all, [0, 3, 0, 3], 30)
+}
+
+test "numbers that pass their checks are limits, and leaving them out is none" {
+  sweep = Sweep.new(scores, six_outcomes)
+  zero = Size.of(0) else panic("0 is in range")
+  four = Size.of(4) else panic("4 is in range")
+  two = Places.of(2) else panic("2 is in range")
+  expect sweep.cheapest(dear_misses, Limits { max_flagged: zero })
+    == choice(:above_all, [0, 3, 0, 3], 30)
+  expect sweep.cheapest(dear_misses, Limits { max_flagged: four })
+    == choice(:at_least(0.647), [2, 1, 2, 1], 12)
+  expect sweep.cheapest(dear_misses, Limits { max_flagged: four }, places: two)
+    == choice(:at_least(0.64), [2, 1, 2, 1], 12)
+
+  usual = choice(:at_least(0.358), [3, 0, 2, 1], 2)
+  expect sweep.cheapest(dear_misses) == usual
+  expect sweep.cheapest(dear_misses, Limits { max_flagged: no_limit }, places: no_limit) == usual
 }
 
 test "places work with either kind of weight" {
@@ -166,7 +183,7 @@ test "the choice is what trying every decimal from the top down gives" (
   costs = Costs { miss, false_alarm }
   limits = Limits {
     min_recall: F64(recall) / 10.0,
-    max_flagged: max_flagged.map(most => Size(most)),
+    max_flagged: max_flagged.map(Int) else no_limit,
   }
 
   weighted = Sweep.weighted(given.scores, given.outcomes, weights, kind)

@@ -1,4 +1,4 @@
-import cutoffs { Area, Costs, Counts, Cutoff, Limits, Problem, Sweep, WeightKind }
+import cutoffs { Area, Costs, Counts, Cutoff, Limits, Problem, Sweep, WeightKind, no_limit }
 import ./model { Cases, Level, SmallWeight, ct_ratings, six_outcomes, six_scores }
 
 const dear_misses = Costs { miss: 10, false_alarm: 1 }
@@ -107,7 +107,7 @@ test "a sweep's answers are those of the cases written out" (
   expect sweep.average_precision() == expected.average_precision()
 
   costs = Costs { miss, false_alarm }
-  limits = Limits { max_flagged: max_flagged.map(most => Size(most)) }
+  limits = Limits { max_flagged: max_flagged.map(Int) else no_limit }
   expect sweep.cheapest(costs, limits) == expected.cheapest(costs, limits)
 }
 

@@ -17,6 +17,7 @@ None.
 11. The cutoff that I get has no more places than I asked for. Written out with that many and read back, it's the same number.
 12. If no score has more places than I asked for, the answer is the one that I'd get without asking.
 13. A limit or number of places that failed its check never gets me a cutoff. Passing on what the check returned doesn't compile.
+14. With sampling weights, an outcome is worth at least 1 case, and at most its number of cases of weight above 0. If those weigh the same, it's exactly that number. Multiplying its weights by one number changes nothing beyond rounding.
 
 ## Other rules
 - 0.0 and -0.0 are the same score.
@@ -47,3 +48,4 @@ None.
 - A case of weight 0 counts for nothing, and a score that only such cases have gives no cutoff. Its score still mustn't be NaN, and it still counts in a problem's index. An outcome whose weights are all 0 has no case.
 - For sampling weights, let V be the share of the other outcome's weight that a case is correctly ordered with, ties as half, and A the area. An outcome with m cases of weight above 0 and a total weight of W adds m / (m − 1) × Σ (weight × (V − A) / W)² to the variance. In a comparison, V and A are the first scorer's minus the second's. No spread gives exactly 0.
 - Uncertainty needs two cases of each outcome: a total weight of 2 for repeats, and two cases of weight above 0 for sampling weights. The refusal gives the numbers counted that way.
+- With sampling weights, an outcome is worth (Σ weight)² / Σ weight² cases, which needn't be whole. With repeats it's worth its total weight, and without weights its number of cases. Any sweep can say, even with too few cases for an interval. No interval, p-value or refusal goes by that number.

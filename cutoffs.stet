@@ -27,4 +27,5 @@ part src/delong
 part src/comparison
 part src/variance
 part src/weighted_variance
+part src/effective_cases
 part src/floats

@@ -84,6 +84,24 @@ pub const six_outcomes: List<Bool> = [true, false, true, false, true, false]
 
 pub type SmallWeight = Int where 0 <= it <= 5
 
+// Twenty of these fit in the total, and they run from 1 to 50 billion.
+pub data Heavy { digits: Digits, shift: Shift }
+pub type Digits = Int where 1 <= it <= 50_000_000_000
+pub type Shift = Int where 0 <= it <= 36
+
+pub fn Heavy.weight(self) -> Int { max(@digits >> @shift, 1) }
+
+pub fn Cases.weights_with(self, outcome: Bool, weights: [Int]) -> List<Int> {
+  List.filled_by(weights.size, i => i).filter(i => @outcomes[i] == outcome).map(i => weights[i])
+}
+
+// How many cases these sampling weights are worth, by the formula in NOTES.md.
+pub fn worth(weights: [Int]) -> F64 {
+  var squares = 0.0
+  for weight in weights { squares += F64(weight).powi(2) }
+  F64(weights.sum()).powi(2) / squares
+}
+
 // Repeats each case as many times as its weight.
 pub fn Cases.written_out(self, weights: [Int]) -> Cases {
   var all = Cases { scores: [], outcomes: [] }

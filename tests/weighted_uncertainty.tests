@@ -1,5 +1,5 @@
 import cutoffs { Comparison, Estimate, Sweep, WeightKind, compare, compare_weighted }
-import ./model { Cases, Level, SmallWeight, sampling_variance, six_outcomes, six_scores }
+import ./model { Cases, Heavy, Level, SmallWeight, sampling_variance, six_outcomes, six_scores }
 
 const trillion = 1_000_000_000_000
 
@@ -43,13 +43,6 @@ test "the largest weights have their standard errors" {
   expect estimate(scores, outcomes, weights, :sampling).standard_error.to_fixed(6) == "0.176777"
   expect estimate(scores, outcomes, weights, :repeats).standard_error.is_near(2.5e-7, 1e-18)
 }
-
-// Twenty of these fit in the total, and they run from 1 to 50 billion.
-data Heavy { digits: Digits, shift: Shift }
-type Digits = Int where 1 <= it <= 50_000_000_000
-type Shift = Int where 0 <= it <= 36
-
-fn Heavy.weight(self) -> Int { max(@digits >> @shift, 1) }
 
 // Two scorers' scores for up to twenty cases, two or more of each outcome.
 data Trial { first: Cases, second: Cases, weights: List<Int> }

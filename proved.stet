@@ -100,6 +100,40 @@ pub proof fn weights_are_cases_written_out(
   }
 }
 
+// Without weights, an outcome is worth its number of cases.
+pub proof fn cases_are_worth_their_number(scores: [F64], outcomes: [Bool]) {
+  claim if Sweep.new(scores, outcomes) returns sweep {
+    worth = sweep.effective_cases()
+    worth.positives == F64(outcomes.count(outcome => outcome))
+      and worth.negatives == F64(outcomes.count(outcome => not outcome))
+  }
+
+  if scores.size == outcomes.size {
+    selection_keeps_sizes(scores, outcomes, true, scores.size)
+    selection_keeps_sizes(scores, outcomes, false, scores.size)
+  }
+}
+
+// With weights, its worth goes by their kind, and by its own cases of weight above 0.
+pub proof fn weights_decide_the_worth(
+  scores: [F64],
+  outcomes: [Bool],
+  weights: [Int],
+  kind: WeightKind,
+) {
+  spec positives = cutoffs.cases_with(scores, outcomes, weights, true)
+  spec negatives = cutoffs.cases_with(scores, outcomes, weights, false)
+  claim if Sweep.weighted(scores, outcomes, weights, kind) returns sweep {
+    worth = sweep.effective_cases()
+    match kind {
+      :repeats => worth.positives == cutoffs.float_of(cutoffs.weight_of(positives))
+        and worth.negatives == cutoffs.float_of(cutoffs.weight_of(negatives))
+      :sampling => cutoffs.is_worth(worth.positives, positives)
+        and cutoffs.is_worth(worth.negatives, negatives)
+    }
+  }
+}
+
 // Each item, as many times as its weight.
 pub spec fn repeated<T: Exact>(items: [T], weights: [Int]) -> [T] {
   require items.size == weights.size
@@ -127,6 +161,14 @@ proof fn selection_keeps_counts(
   if size > 0 {
     selection_keeps_counts(scores, outcomes, outcome, lowest, size - 1)
   }
+}
+
+proof fn selection_keeps_sizes(scores: [F64], outcomes: [Bool], outcome: Bool, size: Int) {
+  require 0 <= size <= scores.size, scores.size == outcomes.size
+  claim cutoffs.scores_with(scores[..size], outcomes, outcome).size
+    == outcomes[..size].count(each => each == outcome)
+
+  if size > 0 { selection_keeps_sizes(scores, outcomes, outcome, size - 1) }
 }
 
 // Writing the cases out and then selecting an outcome is the same as selecting it first.

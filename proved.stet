@@ -107,11 +107,6 @@ pub proof fn cases_are_worth_their_number(scores: [F64], outcomes: [Bool]) {
     worth.positives == F64(outcomes.count(outcome => outcome))
       and worth.negatives == F64(outcomes.count(outcome => not outcome))
   }
-
-  if scores.size == outcomes.size {
-    selection_keeps_sizes(scores, outcomes, true, scores.size)
-    selection_keeps_sizes(scores, outcomes, false, scores.size)
-  }
 }
 
 // With weights, its worth goes by their kind, and by its own cases of weight above 0.
@@ -161,14 +156,6 @@ proof fn selection_keeps_counts(
   if size > 0 {
     selection_keeps_counts(scores, outcomes, outcome, lowest, size - 1)
   }
-}
-
-proof fn selection_keeps_sizes(scores: [F64], outcomes: [Bool], outcome: Bool, size: Int) {
-  require 0 <= size <= scores.size, scores.size == outcomes.size
-  claim cutoffs.scores_with(scores[..size], outcomes, outcome).size
-    == outcomes[..size].count(each => each == outcome)
-
-  if size > 0 { selection_keeps_sizes(scores, outcomes, outcome, size - 1) }
 }
 
 // Writing the cases out and then selecting an outcome is the same as selecting it first.

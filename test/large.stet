@@ -3,7 +3,7 @@
 // The scores are 0, 1, 2 and so on, and the odd ones are positive. So the k-th positive case beats
 // k negative ones.
 
-import cutoffs { Area, Costs, Limits, Sweep }
+import cutoffs { Area, Costs, EffectiveCases, Limits, Sweep }
 import random
 
 const half = 5_000_000
@@ -37,6 +37,10 @@ fn main() {
   check("area's value", sweep.area().value() == F64(half + 1) / F64(2 * half))
   variance = F64(half + 1) / F64(6 * half * half)
   check("standard error", is_close(sweep.estimate_area().standard_error, variance.sqrt()))
+  check(
+    "worth",
+    sweep.effective_cases() == EffectiveCases { positives: F64(half), negatives: F64(half) },
+  )
 
   choice = sweep.cheapest(Costs { miss: 3, false_alarm: 1 }, Limits { max_flagged: 1000 })
   check("choice", choice?.counts.flagged() == 999 and choice?.cost == 3 * (half - 500) + 499)

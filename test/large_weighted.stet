@@ -47,6 +47,9 @@ fn check_sweep(sweep: Sweep, kind: WeightKind) {
   check("area", kind, sweep.area() == area)
   variance = F64(half * half - 1) / F64(12 * half * half) * shrinkage(kind)
   check("standard error", kind, is_close(sweep.estimate_area().standard_error, variance.sqrt()))
+  worth = sweep.effective_cases()
+  check("positives' worth", kind, worth.positives == F64(seen(positive_weight, kind)))
+  check("negatives' worth", kind, worth.negatives == F64(seen(negative_weight, kind)))
 
   // There's room for 1,000 positive cases, and the 999 negative ones between them.
   limits = Limits { max_flagged: 1000 * (positive_weight + negative_weight) }
@@ -57,6 +60,11 @@ fn check_sweep(sweep: Sweep, kind: WeightKind) {
   // The scores are whole, so they all have few enough places.
   tidy = sweep.cheapest(Costs { miss: 5, false_alarm: 1 }, limits, places: 9)
   check("choice with places", kind, tidy == choice)
+}
+
+// How many cases were seen of the outcome whose cases have this weight.
+fn seen(weight: Int, kind: WeightKind) -> Int {
+  if kind is :repeats { half * weight } else { half }
 }
 
 // Both outcomes spread alike here, and each one's spread is divided by its cases seen, less one.

@@ -38,6 +38,7 @@ A case is *positive* if its outcome is true. A cutoff *flags* each case whose sc
 | `sweep.precision_recall_curve()` | The cutoff, recall and precision of each row that flags something. |
 | `sweep.area()` | The area under the ROC curve, as exact counts of ordered, tied and all pairs. `value()` makes it a float. |
 | `sweep.estimate_area(confidence)` | That area with DeLong's standard error and a confidence interval, 0.95 by default. |
+| `sweep.effective_cases()` | [How many cases](#how-many-cases-you-really-have) the `positives` and the `negatives` are really worth. |
 | `sweep.average_precision()` | The area under the precision-recall curve, taken as steps. |
 | `sweep.cheapest(costs, limits, places)` | The cheapest permitted cutoff with its counts and cost, or none if no cutoff is permitted. `limits` and [`places`](#a-cutoff-that-you-can-type-in) are optional. |
 | `compare(first, second, outcomes, confidence)` | Both scorers' areas, their difference with its interval, z and a two-sided p-value. |
@@ -48,7 +49,7 @@ A case is *positive* if its outcome is true. A cutoff *flags* each case whose sc
 - **Bad cases** fail with a `Problem`: lists of different sizes, a NaN score, or no case of one outcome. Uncertainty and comparison need two cases of each. Infinite scores are fine.
 - **Bad weights** do too: too few or too many, a negative one, or a total over a trillion (10^12).
 - **A cost, limit, number of places or confidence that's out of range** panics where you make it. So [check one that comes from outside](#numbers-from-outside).
-- **Intervals** use the normal approximation, so they're too narrow for a few cases or an area near 0 or 1. A scorer that gets every pair right has an interval of just 1 to 1, however few the cases. A cutoff also tends to do worse on new cases than on those it was chosen on.
+- **Intervals** use the normal approximation, so they're too narrow for a few cases or an area near 0 or 1. With uneven sampling weights, a thousand cases can be [worth only a few](#how-many-cases-you-really-have). A scorer that gets every pair right has an interval of just 1 to 1, however few the cases. A cutoff also tends to do worse on new cases than on those it was chosen on.
 
 On one core, 10 million distinct scores take about 0.3 s to sweep and 4 s to compare. A sweep keeps 48 bytes for each distinct score. With weights they take about 1.3 s and 7 s, however large the weights, and sampling weights keep 16 more bytes for each case.
 
@@ -114,7 +115,7 @@ A weight is a whole number from 0 up. A case counts that many times in every cou
 | Kind | Use it when | Its uncertainty | That needs, of each outcome |
 |-|-|-|-|
 | `:repeats` | That many such cases were really seen, as in data that comes tallied. | That of the cases written out. | A total weight of 2. |
-| `:sampling` | One case was seen and stands for that many, as in a thinned sample. | Goes by the cases that were seen. NOTES.md has the formula. | Two cases of weight above 0. |
+| `:sampling` | One case was seen and stands for that many, as in a thinned sample. | Goes by the cases that were seen, and is no better than [what they're worth](#how-many-cases-you-really-have). NOTES.md has the formula. | Two cases of weight above 0. |
 
 Say that you kept every fraud, but only one honest order in 20. Each honest order then stands for 20:
 
@@ -149,6 +150,35 @@ Without the weights you'd choose 0.3, which costs 40 on the live mix. As `:repea
 
 Counts, pairs and costs are always exact. Past 2^52 pairs, which large weights soon reach, an area's `value()` may be off in its last digit, as in 0.8750000000000001.
 
+### How many cases you really have
+If a few cases carry most of an outcome's sampling weight, it's worth only a few cases, however many others you have. **Intervals and p-values are no better than that number of cases,** and show no sign of it, so ask before you trust them:
+
+```stet
+import local/cutoffs { Sweep }
+
+fn main() {
+  scores = [0.9, 0.8, 0.7, 0.6, 0.95, 0.75, 0.1]
+  outcomes = [true, true, true, true, false, false, false]
+  sweep = Sweep.weighted(scores, outcomes, [1, 1, 1, 1, 1, 1, 1000], :sampling)
+
+  worth = sweep.effective_cases()
+  Console.print("{worth.positives} and {worth.negatives.to_fixed(3)}")  // 4 and 1.004
+
+  // This looks precise, but it rests on one negative case.
+  Console.print(sweep.estimate_area().standard_error.to_fixed(4))  // 0.0023
+}
+```
+
+- With sampling weights, an outcome is worth the square of its total weight, divided by the sum of its weights' squares. So 1,000 cases that weigh 1 and three that weigh 1,000 are worth about 5.33. It's from 1 to the number of cases of weight above 0, and exactly that number if they weigh the same.
+- With repeats it's the outcome's total weight, and without weights it's the number of its cases.
+- You can ask any sweep, even one with too few cases for an interval. The scores play no part, so for a comparison, sweep either scorer with the same outcomes, weights and kind, and ask that.
+
+As a guide, here's how often two equally good scorers got a p-value under 0.05 in one set of studies with 400 positives. It should be 5%.
+
+| The negatives were worth about | 5 | 25 | 50 | 100 |
+|-|-|-|-|-|
+| False findings | 26% | 9% | 7% | 6% |
+
 ## What's proved
 These hold for all inputs. A case with a weight counts as that many cases.
 
@@ -167,6 +197,7 @@ These hold for all inputs. A case with a weight counts as that many cases.
 
 **Weights**
 - With either kind, the rows, both curves, the area and the chosen cutoff are those that you'd get by writing each case out as many times as its weight.
+- Without weights an outcome is worth its number of cases, and with repeats its total weight. With sampling weights, its worth is worked out by its formula from its own cases of weight above 0. As an exact fraction, that's from 1 to their number, and equals it if they weigh the same. That the float you get does too is only tested.
 
 **Average precision, uncertainty and comparison**
 - Average precision and an area's standard error are worked out by their formulas, from the counts that trying every case or pair gives. The formula for sampling weights takes each case of weight above 0 once, with its own weight.
@@ -188,6 +219,7 @@ These hold for all inputs. A case with a weight counts as that many cases.
 - That the formula in the claims for sampling weights is the one in NOTES.md, and that repeats give the estimates and comparisons of the cases written out, up to rounding. They're checked on generated cases, and against exact answers for four million cases that weigh a trillion.
 - That scaling one outcome's sampling weights changes no area, standard error or p-value beyond rounding, that equal ones within each outcome give the unweighted answers, and what scaling them all does to counts, costs and the choice.
 - That the numbers which the proofs count as having p places are just those that are the same once they're written out with p places and read back. That's checked on generated floats, and on the floats around decimals of every length and around powers of two.
+- That rounding keeps an outcome's worth from 1 to its number of cases, and exactly that for equal sampling weights, and that scaling them changes it by no more than rounding. That's checked on generated weights, and on equal and nearly equal ones that add up to nearly a trillion.
 - That time and memory don't grow with the weights.
 - How many standard errors a confidence level needs, such as 1.96 for 0.95. That an interval reaches so far on each side, and stops at its bounds, is proved.
 - That no average precision, standard error, interval, z or p-value is NaN, that a p-value is from 0 to 1, and that a standard error is exactly 0 when there's no spread.

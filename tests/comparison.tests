@@ -24,6 +24,15 @@ test "rescaling a scorer makes no difference" {
   expect comparison.z == 0.0 and comparison.p_value == 1.0
 }
 
+test "a difference's interval stops at -1" {
+  comparison = compare([1.0, 3.0, 2.0, 4.0], [4.0, 3.0, 2.0, 1.0], [true, true, false, false])
+  expect comparison.first.value == 0.25 and comparison.second.value == 1.0
+
+  difference = comparison.difference
+  expect difference.value == -0.75 and difference.standard_error.to_fixed(6) == "0.353553"
+  expect difference.low == -1.0 and difference.high.to_fixed(6) == "-0.057048"
+}
+
 test "a difference with no spread has no p-value" {
   comparison = compare([4.0, 3.0, 2.0, 1.0], [0.0; 4], [true, true, false, false])
   expect comparison.difference.value == 0.5 and comparison.difference.standard_error == 0.0

@@ -1,10 +1,26 @@
 import cutoffs { Counts, Sweep }
+import json { Json }
 import ./model { Cases, Level, six_cases }
 
 test "each rate divides the right two counts" {
   counts = Counts { hits: 3, misses: 1, false_alarms: 2, correct_rejections: 8 }
   expect counts.recall() == 0.75 and counts.false_alarm_rate() == 0.2 and counts.precision() == 0.6
   expect Counts { hits: 0, misses: 4, false_alarms: 0, correct_rejections: 10 }.precision() is none
+}
+
+data Report is Json { counts: Counts }
+
+// Reads these four counts from a caller's JSON, and returns them unless they're refused.
+fn saved_counts(hits: Int, misses: Int, false_alarms: Int, correct_rejections: Int) -> Counts? {
+  positives = "\"hits\":{hits},\"misses\":{misses}"
+  negatives = "\"false_alarms\":{false_alarms},\"correct_rejections\":{correct_rejections}"
+  json.try_decode<Report>("\{\"counts\":\{{positives},{negatives}}}")?.counts
+}
+
+test "counts that a caller reads back are refused unless they have a case of each outcome" {
+  expect saved_counts(0, 0, 2, 3) is none and saved_counts(2, 3, 0, 0) is none
+  expect saved_counts(0, 1, 2, 3)
+    == Counts { hits: 0, misses: 1, false_alarms: 2, correct_rejections: 3 }
 }
 
 test "the ROC curve crosses a tie in one diagonal step" {

@@ -95,6 +95,36 @@ test "scores that so few places can't separate give the next best cutoff, and no
   expect sweep.cheapest(costs, limits, places: 2) is none
 }
 
+// It takes three places to separate these positive cases from the negative ones.
+fn sweep_near_one() -> Sweep {
+  Sweep.new([0.9999, 0.9998, 0.991, 0.99], [true, true, false, false])
+}
+
+test "too few places can flag everything, where one more would make no mistake" {
+  sweep = sweep_near_one()
+  expect sweep.cheapest(dear_misses) == choice(:at_least(0.9998), [2, 0, 0, 2], 0)
+  expect sweep.cheapest(dear_misses, places: 3) == choice(:at_least(0.999), [2, 0, 0, 2], 0)
+  expect sweep.cheapest(dear_misses, places: 2) == choice(:at_least(0.99), [2, 0, 2, 0], 2)
+}
+
+test "a precision that so few places can't reach flags nothing, unless recall has a floor too" {
+  sweep = sweep_near_one()
+  expect sweep.cheapest(dear_misses, Limits { min_precision: 0.6 }, places: 2)
+    == choice(:above_all, [0, 2, 0, 2], 20)
+
+  limits = Limits { min_precision: 0.6, min_recall: 0.5 }
+  expect sweep.cheapest(dear_misses, limits, places: 2) is none
+}
+
+test "places, weights and the limits on rates work together" {
+  sweep = Sweep.weighted(scores, six_outcomes, [2, 3, 1, 4, 3, 5], each(WeightKind.all))
+  expect sweep.cheapest(dear_misses, Limits { min_precision: 0.45 }, places: 1)
+    == choice(:at_least(0.3), [6, 0, 7, 5], 7)
+
+  strict = each(Limits { min_precision: 0.5 }, Limits { max_false_alarm_rate: 0.5 })
+  expect sweep.cheapest(dear_misses, strict, places: 1) == choice(:at_least(0.9), [2, 4, 0, 12], 40)
+}
+
 test "a case of weight 0 neither blocks a cutoff nor lowers it" {
   outcomes = [true, false, true, false]
   sweep = Sweep.weighted([0.468, 0.462, 0.3, 0.1], outcomes, [1, 0, 0, 1], each(WeightKind.all))

@@ -29,6 +29,11 @@ test "a saved limit that's out of range is refused" {
   expect from_json("\{\"max_flagged\":{each(-1, (1 << 56) + 1)}}") is none
 }
 
+test "so is a rate that's given as a percentage" {
+  expect from_json(`{"min_recall":95}`) is none
+  expect from_json(`{"min_recall":0.95}`) == Limits { min_recall: 0.95 }
+}
+
 test "so is a saved none, which may be a check that failed" {
   expect from_json(`{"max_flagged":null}`) is none
   expect codec.from_hex(saved_none) is some(saved) and from_bytes(saved) is none

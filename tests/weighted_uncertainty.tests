@@ -120,6 +120,27 @@ test "the kind changes a comparison's uncertainty, and not its areas" {
   expect comparison.p_value?.to_fixed(6) == p_value
 }
 
+test "a weighted comparison's intervals are at 0.95 unless a confidence is given" {
+  (kind, low, high) = each(
+    (WeightKind.sampling, "-0.597672", "0.208783"),
+    (WeightKind.repeats, "-0.403248", "0.014359"),
+  )
+
+  weights = [2, 3, 1, 4, 3, 5]
+  comparison = compare_six(weights, kind)
+  expect comparison == compare_weighted(six_scores, rival, six_outcomes, weights, kind, 0.95)
+
+  difference = comparison.difference
+  expect difference.value.to_fixed(6) == "-0.194444"
+  expect difference.low.to_fixed(6) == low and difference.high.to_fixed(6) == high
+}
+
+test "a p-value that's too small for a float is 0, and isn't missing" {
+  repeats = compare_six([10_000; 6], :repeats)
+  expect repeats.z?.to_fixed(2) == "-136.93" and repeats.p_value == 0.0
+  expect compare_six([10_000; 6], :sampling).p_value?.to_fixed(6) == "0.263552"
+}
+
 test "a weighted comparison checks the weights, and the first scorer before the second" {
   kind = each(WeightKind.all)
   with_nan = [5.0, F64.nan(), 4.0, 3.0, 2.0, 0.0]

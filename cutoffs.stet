@@ -23,6 +23,7 @@ part src/area
 part src/places
 part src/choice
 part src/normal
+part src/placements
 part src/delong
 part src/comparison
 part src/variance

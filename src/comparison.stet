@@ -241,68 +241,6 @@ fn Scorer.weighted(
   }
 }
 
-// Returns the placement of each case that has this outcome, in the order of `scores`.
-fn Sweep.placements(self, scores: [F64], outcome: Bool) -> List<Placement> {
-  proved require are_among(scores, if outcome { @positives } else { @negatives })
-  claim result.size == scores.size
-  claim every i, score in scores {
-    result[i] == placement_of(score, outcome, @positives, @negatives)
-  }
-
-  // Going through the rows in order is much faster than searching them for each case.
-  var placements = List.filled(scores.size, Placement(0)), at = 1
-  ranking = rank(scores)
-  for position, case in ranking {
-    // No case that's still to come needs a row that has been passed.
-    invariant every later in ranking[position..] { not @rows[at - 1].cutoff.flags(later.score) }
-    invariant every done in ranking[..position] {
-      placements[done.index] == placement_of(done.score, outcome, @positives, @negatives)
-    }
-
-    while not @rows[at].cutoff.flags(case.score) {
-      invariant 1 <= at < @rows.size and not @rows[at - 1].cutoff.flags(case.score)
-      decreases @rows.size - at
-
-      at += 1
-    }
-
-    // The first row that flags a case is the one for its own score.
-    prove @rows[at].cutoff is :at_least(lowest) and lowest == case.score
-    proof placement_from_counts(
-      @rows[at - 1].cutoff,
-      @rows[at].cutoff,
-      case.score,
-      @positives,
-      @negatives,
-    )
-    placements[case.index] = @placement_at(at, outcome)
-  }
-
-  placements
-}
-
-data Ranked { score: F64, index: Size }
-
-// Returns each score with its index, highest first.
-fn rank(scores: [F64]) -> List<Ranked> {
-  proved require has_no_nan(scores)
-  claim every case in result {
-    case.index < scores.size and identical(case.score, scores[case.index])
-  }
-
-  claim every index in 0..scores.size {
-    any case in result { case.index == index }
-  }
-
-  claim every j in 0..result.size {
-    every i in 0..j { result[i].score >= result[j].score }
-  }
-
-  var ranking = List.filled_by(scores.size, index => Ranked { score: scores[index], index })
-  ranking.sort_by(case => -case.score)
-  ranking
-}
-
 fn spread_of_differences(first: [Placement], second: [Placement], total: Halves) -> Spread {
   require first.size == second.size
 
@@ -338,29 +276,4 @@ pub spec fn halves_of(scores: [F64], outcomes: [Bool]) -> Int {
   negatives = scores_with(scores, outcomes, false)
   2 * positives.sum(p => negatives.count(n => p > n))
     + positives.sum(p => negatives.count(n => p == n))
-}
-
-// A case's placement, from trying it against each case of the other outcome.
-pub spec fn placement_of(score: F64, outcome: Bool, positives: [F64], negatives: [F64]) -> Int {
-  if outcome {
-    2 * negatives.count(n => score > n) + negatives.count(n => score == n)
-  } else {
-    2 * positives.count(p => p > score) + positives.count(p => p == score)
-  }
-}
-
-proof fn placement_from_counts(
-  previous: Cutoff,
-  next: Cutoff,
-  score: F64,
-  positives: [F64],
-  negatives: [F64],
-) {
-  require has_no_nan(positives), has_no_nan(negatives)
-  require follows(previous, next, positives, negatives)
-  require next is :at_least(lowest) and lowest == score
-  claim placement_of(score, true, positives, negatives)
-    == 2 * negatives.size - flagged_among(negatives, previous) - flagged_among(negatives, next)
-  claim placement_of(score, false, positives, negatives)
-    == flagged_among(positives, previous) + flagged_among(positives, next)
 }

@@ -1,8 +1,6 @@
 // The area's uncertainty, by DeLong, DeLong and Clarke-Pearson (Biometrics, 1988).
 //
-// Each case has a placement, which is how many cases of the other outcome it's correctly ordered
-// with. It's counted in halves here, 2 for an ordered pair and 1 for a tie, so that it's a whole
-// number. The variance of the area comes from how far the placements spread within each outcome.
+// The variance of the area comes from how far the cases' placements spread within each outcome.
 
 part of cutoffs
 
@@ -119,28 +117,6 @@ pub spec fn Estimate.has_interval(self, confidence: Confidence, lowest: F64) -> 
   reach = critical_value(confidence) * @standard_error
   identical(@low, max(@value - reach, lowest)) and identical(@high, min(@value + reach, 1.0))
 }
-
-// This has room for twice any size.
-type Placement = Int where 0 <= it <= 1 << 57
-
-// Returns the placement of a case that has this outcome, and is first flagged by this row.
-fn Sweep.placement_at(self, at: Int, outcome: Bool) -> Placement {
-  require 1 <= at < @rows.size
-
-  before = @rows[at - 1].counts
-  after = @rows[at].counts
-  if outcome {
-    before.correct_rejections + after.correct_rejections
-  } else {
-    before.hits + after.hits
-  }
-}
-
-// Returns the sum of the placements of either outcome's cases.
-fn Area.halves(self) -> Halves { 2 * @ordered_pairs + @tied_pairs }
-
-// No list is long enough for a sum of placements to leave this range.
-type Halves = i128 where -(1 << 120) <= it <= 1 << 120
 
 // How far the placements of one outcome's cases are from their mean, which is `total / size`. Both
 // of those go by weight. `sampled` is the number of cases seen, if they have sampling weights.

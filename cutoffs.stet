@@ -24,9 +24,10 @@ part src/places
 part src/choice
 part src/normal
 part src/placements
+part src/variance
 part src/delong
 part src/comparison
-part src/variance
-part src/weighted_variance
+part src/variance_spec
+part src/weighted_variance_spec
 part src/effective_cases
 part src/floats

@@ -1,201 +1,59 @@
-// DeLong's standard errors as the claims state them, from trying every pair of cases.
+// Works out a standard error from how far each outcome's cases spread. The formulas that the claims
+// hold it to are in variance_spec.stet and weighted_variance_spec.stet.
 
 part of cutoffs
 
-// The standard error of the difference between two scorers' areas.
-pub spec fn paired_error(first: [F64], second: [F64], outcomes: [Bool]) -> F64 {
-  require first.size == outcomes.size, second.size == outcomes.size
+// How far the placements of one outcome's cases are from their mean, which is `total / size`. Both
+// of those go by weight. `sampled` is the number of cases seen, if they have sampling weights.
+type Spread { size: Size, total: Halves, squares: math.ExactSum, sampled: Size? = none }
 
-  positives = leads_with(first, second, outcomes, true, outcomes.size)
-  negatives = leads_with(first, second, outcomes, false, outcomes.size)
-  error_of(squares_of(positives), positives.size, squares_of(negatives), negatives.size)
+fn Spread.new(size: Size, total: Halves) -> Spread {
+  Spread { size, total, squares: math.ExactSum.new() }
 }
 
-// For each case before `end` that has this outcome, its placement by the first scorer minus its own
-// placement by the second.
-pub spec fn leads_with(
-  first: [F64],
-  second: [F64],
-  outcomes: [Bool],
-  outcome: Bool,
-  end: Int,
-) -> [Int] {
-  require end <= first.size, end <= second.size, end <= outcomes.size
+// `values[i]` is the placement of `cases[i]`, or the difference of its two placements.
+fn Spread.weighted(
+  values: [Int],
+  cases: [WeightedCase],
+  kind: WeightKind,
+  total: Halves,
+) -> Spread {
+  require values.size == cases.size
+  proved require weight_of(cases) <= 1 << 56
 
-  if end <= 0 { return [] }
-  case = end - 1
-  earlier = leads_with(first, second, outcomes, outcome, case)
-  if outcomes[case] != outcome { return earlier }
-  lead = placement_among(first[case], outcome, first, outcomes)
-    - placement_among(second[case], outcome, second, outcomes)
-  earlier + [lead]
-}
+  spec squares = weighted_squares(values, cases, kind, total)
+  claim result.size == weight_of(cases) and identical(result.squares, sum_of(squares))
+  claim if kind is :sampling { result.sampled == cases.size } else { result.sampled is none }
 
-pub spec fn placement_among(score: F64, outcome: Bool, scores: [F64], outcomes: [Bool]) -> Int {
-  placement_of(
-    score,
-    outcome,
-    scores_with(scores, outcomes, true),
-    scores_with(scores, outcomes, false),
-  )
-}
+  var spread = Spread.new(cases.sum(case => case.weight), total)
+  if kind is :sampling { spread.sampled = cases.size }
+  for i, case in cases {
+    invariant spread.size == weight_of(cases) and spread.total == total
+    invariant identical(spread.squares, sum_of(squares[..i]))
 
-// Each value's squared distance from their mean.
-pub spec fn squares_of(values: [Int]) -> [F64] {
-  values.map(value => square_of(value, 1, values.size, values.sum()))
-}
-
-// For each row, the squared distances from the mean placement of the cases that have its score and
-// this outcome.
-pub spec fn squares_by_score(
-  rows: [Row],
-  outcome: Bool,
-  positives: [F64],
-  negatives: [F64],
-) -> [F64] {
-  rows.map(row => square_at(row.cutoff, outcome, positives, negatives))
-}
-
-pub spec fn square_at(cutoff: Cutoff, outcome: Bool, positives: [F64], negatives: [F64]) -> F64 {
-  :at_least(score) = cutoff else return 0.0
-  own = if outcome { positives } else { negatives }
-  square_of(
-    placement_of(score, outcome, positives, negatives),
-    own.count(each => each == score),
-    own.size,
-    own.sum(each => placement_of(each, outcome, positives, negatives)),
-  )
-}
-
-// The squared distance of a value from the mean `total / size`, for each of the cases that have it.
-// The distance is multiplied by `size`, which makes it a whole number.
-pub spec fn square_of(value: Int, cases: Int, size: Int, total: Int) -> F64 {
-  distance = float_of(value * size - total)
-  float_of(cases) * distance * distance
-}
-
-// DeLong's sqrt(S10 / m + S01 / n), for m positive cases and n negative ones.
-pub spec fn error_of(positive_squares: [F64], m: Int, negative_squares: [F64], n: Int) -> F64 {
-  positives = sum_of(positive_squares).value() / (float_of(m) * float_of(m - 1))
-  negatives = sum_of(negative_squares).value() / (float_of(n) * float_of(n - 1))
-  (positives + negatives).sqrt() / (2.0 * float_of(m) * float_of(n))
-}
-
-// The cases of either outcome have placements that add up to the area, in halves.
-proof fn placements_add_up(positives: [F64], negatives: [F64]) {
-  spec halves = 2 * positives.sum(p => negatives.count(n => p > n))
-    + positives.sum(p => negatives.count(n => p == n))
-  claim positives.sum(p => placement_of(p, true, positives, negatives)) == halves
-  claim negatives.sum(n => placement_of(n, false, positives, negatives)) == halves
-
-  sum_by_rows_or_columns(
-    positives,
-    negatives,
-    (p, n) => if p > n { 2 } else if p == n { 1 } else { 0 },
-    p => placement_of(p, true, positives, negatives),
-    n => placement_of(n, false, positives, negatives),
-  )
-}
-
-// Two neighboring rows give the placement of a score's cases, and how many of them there are.
-proof fn square_from_counts(before: Row, after: Row, positives: [F64], negatives: [F64]) {
-  require has_no_nan(positives), has_no_nan(negatives)
-  require follows(before.cutoff, after.cutoff, positives, negatives)
-  require before.counts.are_true(before.cutoff, positives, negatives)
-  require after.counts.are_true(after.cutoff, positives, negatives)
-
-  spec a = before.counts
-  spec b = after.counts
-  spec halves = 2 * positives.sum(p => negatives.count(n => p > n))
-    + positives.sum(p => negatives.count(n => p == n))
-  claim identical(
-    square_at(after.cutoff, true, positives, negatives),
-    square_of(a.correct_rejections + b.correct_rejections, b.hits - a.hits, positives.size, halves),
-  )
-  claim identical(
-    square_at(after.cutoff, false, positives, negatives),
-    square_of(a.hits + b.hits, b.false_alarms - a.false_alarms, negatives.size, halves),
-  )
-
-  :at_least(score) = after.cutoff else return
-  placement_from_counts(before.cutoff, after.cutoff, score, positives, negatives)
-  placements_add_up(positives, negatives)
-  prove positives.count(each => each == score) == b.hits - a.hits
-  prove negatives.count(each => each == score) == b.false_alarms - a.false_alarms
-}
-
-// Selecting one outcome's scores keeps the two scorers in step.
-proof fn selections_line_up(
-  first: [F64],
-  second: [F64],
-  outcomes: [Bool],
-  outcome: Bool,
-  end: Int,
-) {
-  require 0 <= end <= outcomes.size, first.size == outcomes.size, second.size == outcomes.size
-
-  spec leads = leads_with(first, second, outcomes, outcome, end)
-  spec a = scores_with(first[..end], outcomes, outcome)
-  spec b = scores_with(second[..end], outcomes, outcome)
-  claim a.size == leads.size and b.size == leads.size
-  claim every i, lead in leads {
-    lead
-      == placement_among(a[i], outcome, first, outcomes)
-        - placement_among(b[i], outcome, second, outcomes)
+    // Repeats vary independently. A sampled case moves its whole weight at once, so it's squared.
+    weight = F64(case.weight)
+    spread.add(values[i], if kind is :sampling { weight * weight } else { weight })
   }
 
-  claim leads.sum()
-    == a.sum(score => placement_among(score, outcome, first, outcomes))
-      - b.sum(score => placement_among(score, outcome, second, outcomes))
-
-  if end > 0 {
-    selections_line_up(first, second, outcomes, outcome, end - 1)
-  }
+  spread
 }
 
-// The two scorers' lists of placements hold each case at the same index, and their differences add
-// up to the difference of the areas.
-proof fn cases_pair_up(
-  first: [F64],
-  second: [F64],
-  outcomes: [Bool],
-  outcome: Bool,
-  by_first: [Placement],
-  by_second: [Placement],
-) {
-  require first.size == outcomes.size, second.size == outcomes.size
-  require are_placements(by_first, outcome, first, outcomes)
-  require are_placements(by_second, outcome, second, outcomes)
-
-  spec leads = leads_with(first, second, outcomes, outcome, outcomes.size)
-  claim by_first.size == by_second.size and differences(by_first, by_second) == leads
-  claim leads.sum() == halves_of(first, outcomes) - halves_of(second, outcomes)
-
-  selections_line_up(first, second, outcomes, outcome, outcomes.size)
-
-  // The first scorer's placements add up to its area.
-  placements_add_up_among(first, outcomes, outcome)
-
-  // So do the second's.
-  placements_add_up_among(second, outcomes, outcome)
+fn Spread.add(edit self, placement: Int, times: F64) {
+  // Scaling by `size` keeps the subtraction in whole numbers. So no digits cancel, and placements
+  // that are all the same have a spread of exactly 0.
+  deviation = F64(i128(placement) * @size - @total)
+  @squares.add(times * deviation * deviation)
 }
 
-proof fn placements_add_up_among(scores: [F64], outcomes: [Bool], outcome: Bool) {
-  claim scores_with(scores, outcomes, outcome)
-      .sum(score => placement_among(score, outcome, scores, outcomes))
-    == halves_of(scores, outcomes)
-
-  placements_add_up(scores_with(scores, outcomes, true), scores_with(scores, outcomes, false))
+// Returns the variance of `total`. Without sampling weights, that's `size` times the placements'
+// sample variance.
+fn Spread.variance(self) -> F64 {
+  sampled = @sampled else return @squares.value() / (F64(@size) * F64(@size - 1))
+  F64(sampled) / F64(sampled - 1) * @squares.value() / (F64(@size) * F64(@size))
 }
 
-spec fn are_placements(
-  placements: [Placement],
-  outcome: Bool,
-  scores: [F64],
-  outcomes: [Bool],
-) -> Bool {
-  own = scores_with(scores, outcomes, outcome)
-  placements.size == own.size and every i, score in own {
-    placements[i] == placement_among(score, outcome, scores, outcomes)
-  }
+fn standard_error(positives: Spread, negatives: Spread) -> F64 {
+  all_halves = 2.0 * F64(positives.size) * F64(negatives.size)
+  (positives.variance() + negatives.variance()).sqrt() / all_halves
 }

@@ -1,4 +1,5 @@
-// The standard errors of weighted cases as the claims state them, from trying every pair.
+// The standard errors of weighted cases as the claims state them, from trying every pair. Nothing
+// here runs. The code is in variance.stet.
 
 part of cutoffs
 

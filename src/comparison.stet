@@ -269,11 +269,3 @@ spec fn differences(first: [Placement], second: [Placement]) -> [Int] {
 
   range_list(0, first.size).map(i => first[i] - second[i])
 }
-
-// Tries every pair of cases, and counts 2 for one that's correctly ordered and 1 for a tie.
-pub spec fn halves_of(scores: [F64], outcomes: [Bool]) -> Int {
-  positives = scores_with(scores, outcomes, true)
-  negatives = scores_with(scores, outcomes, false)
-  2 * positives.sum(p => negatives.count(n => p > n))
-    + positives.sum(p => negatives.count(n => p == n))
-}

@@ -98,6 +98,32 @@ pub spec fn placement_of(score: F64, outcome: Bool, positives: [F64], negatives:
   }
 }
 
+// Tries every pair, and counts 2 for one that's correctly ordered and 1 for a tie.
+pub spec fn halves_between(positives: [F64], negatives: [F64]) -> Int {
+  2 * positives.sum(p => negatives.count(n => p > n))
+    + positives.sum(p => negatives.count(n => p == n))
+}
+
+// The same, for cases as the caller gives them.
+pub spec fn halves_of(scores: [F64], outcomes: [Bool]) -> Int {
+  halves_between(scores_with(scores, outcomes, true), scores_with(scores, outcomes, false))
+}
+
+// The cases of either outcome have placements that add up to the area, in halves.
+proof fn placements_add_up(positives: [F64], negatives: [F64]) {
+  spec halves = halves_between(positives, negatives)
+  claim positives.sum(p => placement_of(p, true, positives, negatives)) == halves
+  claim negatives.sum(n => placement_of(n, false, positives, negatives)) == halves
+
+  sum_by_rows_or_columns(
+    positives,
+    negatives,
+    (p, n) => if p > n { 2 } else if p == n { 1 } else { 0 },
+    p => placement_of(p, true, positives, negatives),
+    n => placement_of(n, false, positives, negatives),
+  )
+}
+
 proof fn placement_from_counts(
   previous: Cutoff,
   next: Cutoff,

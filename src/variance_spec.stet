@@ -82,22 +82,6 @@ pub spec fn error_of(positive_squares: [F64], m: Int, negative_squares: [F64], n
   (positives + negatives).sqrt() / (2.0 * float_of(m) * float_of(n))
 }
 
-// The cases of either outcome have placements that add up to the area, in halves.
-proof fn placements_add_up(positives: [F64], negatives: [F64]) {
-  spec halves = 2 * positives.sum(p => negatives.count(n => p > n))
-    + positives.sum(p => negatives.count(n => p == n))
-  claim positives.sum(p => placement_of(p, true, positives, negatives)) == halves
-  claim negatives.sum(n => placement_of(n, false, positives, negatives)) == halves
-
-  sum_by_rows_or_columns(
-    positives,
-    negatives,
-    (p, n) => if p > n { 2 } else if p == n { 1 } else { 0 },
-    p => placement_of(p, true, positives, negatives),
-    n => placement_of(n, false, positives, negatives),
-  )
-}
-
 // Two neighboring rows give the placement of a score's cases, and how many of them there are.
 proof fn square_from_counts(before: Row, after: Row, positives: [F64], negatives: [F64]) {
   require has_no_nan(positives), has_no_nan(negatives)
@@ -107,8 +91,7 @@ proof fn square_from_counts(before: Row, after: Row, positives: [F64], negatives
 
   spec a = before.counts
   spec b = after.counts
-  spec halves = 2 * positives.sum(p => negatives.count(n => p > n))
-    + positives.sum(p => negatives.count(n => p == n))
+  spec halves = halves_between(positives, negatives)
   claim identical(
     square_at(after.cutoff, true, positives, negatives),
     square_of(a.correct_rejections + b.correct_rejections, b.hits - a.hits, positives.size, halves),

@@ -24,12 +24,6 @@ pub spec fn placements_of(
   cases.map(case => placement_of(case.score, outcome, positives, negatives))
 }
 
-// Tries every pair, and counts 2 for one that's correctly ordered and 1 for a tie.
-pub spec fn halves_between(positives: [F64], negatives: [F64]) -> Int {
-  2 * positives.sum(p => negatives.count(n => p > n))
-    + positives.sum(p => negatives.count(n => p == n))
-}
-
 // Each case has a value, which is its placement or its lead. `total` is the area, or the difference
 // of the areas, in halves.
 pub spec fn weighted_error(

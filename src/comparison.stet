@@ -245,14 +245,14 @@ fn spread_of_differences(first: [Placement], second: [Placement], total: Halves)
   require first.size == second.size
 
   spec squares = differences(first, second).map(value => square_of(value, 1, first.size, total))
-  claim result.size == first.size and identical(result.squares, sum_of(squares))
-  claim result.sampled is none
+  claim result.weight == first.size and identical(result.squares, sum_of(squares))
+  claim result.kind is :repeats
 
-  var spread = Spread.new(first.size, total)
+  var spread = Spread.new(:repeats, first.size, first.size, total)
   for i in 0..first.size {
     invariant identical(spread.squares, sum_of(squares[..i]))
 
-    spread.add(first[i] - second[i], 1.0)
+    spread.add(first[i] - second[i], 1)
   }
 
   spread

@@ -43,19 +43,20 @@ pub fn Sweep.estimate_area(self, confidence: Confidence = 0.95) -> Estimate fail
   }
 
   area = @area()
-  var positives = Spread.new(totals.misses, area.halves())
-  var negatives = Spread.new(totals.correct_rejections, area.halves())
+  var positives = Spread.new(:repeats, totals.misses, totals.misses, area.halves())
+  var negatives =
+    Spread.new(:repeats, totals.correct_rejections, totals.correct_rejections, area.halves())
   proof placements_add_up(@positives, @negatives)
   for at in 1..@rows.size {
-    invariant positives.size == @positives.size and positives.total == area.halves()
-    invariant negatives.size == @negatives.size and negatives.total == area.halves()
+    invariant positives.weight == @positives.size and positives.total == area.halves()
+    invariant negatives.weight == @negatives.size and negatives.total == area.halves()
     invariant identical(positives.squares, sum_of(of_positives[..at - 1]))
     invariant identical(negatives.squares, sum_of(of_negatives[..at - 1]))
 
     proof square_from_counts(@rows[at - 1], @rows[at], @positives, @negatives)
     tie = @tie_at(at)
-    positives.add(@placement_at(at, true), F64(tie.positives))
-    negatives.add(@placement_at(at, false), F64(tie.negatives))
+    positives.add(@placement_at(at, true), tie.positives)
+    negatives.add(@placement_at(at, false), tie.negatives)
   }
 
   Estimate.around(area.value(), standard_error(positives, negatives), confidence, lowest: 0.0)

@@ -3,15 +3,21 @@
 
 part of cutoffs
 
-// How far the placements of one outcome's cases are from their mean, which is `total / size`. Both
-// of those go by weight. `sampled` is the number of cases seen, if they have sampling weights.
-type Spread { size: Size, total: Halves, squares: math.ExactSum, sampled: Size? = none }
-
-fn Spread.new(size: Size, total: Halves) -> Spread {
-  Spread { size, total, squares: math.ExactSum.new() }
+// How far one outcome's values are from their mean, which is `total / weight`. A case's value is
+// its placement, or in a comparison the difference of its two placements.
+type Spread {
+  kind: WeightKind,  // Cases without weights are repeats that each weigh 1.
+  cases: Size,       // How many there are, which only matters for sampling weights.
+  weight: Size,      // What they weigh together.
+  total: Halves,     // The sum of their values, each times its weight.
+  squares: math.ExactSum,
 }
 
-// `values[i]` is the placement of `cases[i]`, or the difference of its two placements.
+fn Spread.new(kind: WeightKind, cases: Size, weight: Size, total: Halves) -> Spread {
+  Spread { kind, cases, weight, total, squares: math.ExactSum.new() }
+}
+
+// `values[i]` belongs to `cases[i]`.
 fn Spread.weighted(
   values: [Int],
   cases: [WeightedCase],
@@ -22,38 +28,43 @@ fn Spread.weighted(
   proved require weight_of(cases) <= 1 << 56
 
   spec squares = weighted_squares(values, cases, kind, total)
-  claim result.size == weight_of(cases) and identical(result.squares, sum_of(squares))
-  claim if kind is :sampling { result.sampled == cases.size } else { result.sampled is none }
+  claim result.kind == kind and result.cases == cases.size and result.weight == weight_of(cases)
+  claim identical(result.squares, sum_of(squares))
 
-  var spread = Spread.new(cases.sum(case => case.weight), total)
-  if kind is :sampling { spread.sampled = cases.size }
+  var spread = Spread.new(kind, cases.size, cases.sum(case => case.weight), total)
   for i, case in cases {
-    invariant spread.size == weight_of(cases) and spread.total == total
     invariant identical(spread.squares, sum_of(squares[..i]))
 
-    // Repeats vary independently. A sampled case moves its whole weight at once, so it's squared.
-    weight = F64(case.weight)
-    spread.add(values[i], if kind is :sampling { weight * weight } else { weight })
+    spread.add(values[i], case.weight)
   }
 
   spread
 }
 
-fn Spread.add(edit self, placement: Int, times: F64) {
-  // Scaling by `size` keeps the subtraction in whole numbers. So no digits cancel, and placements
-  // that are all the same have a spread of exactly 0.
-  deviation = F64(i128(placement) * @size - @total)
+fn Spread.add(edit self, value: Int, weight: Int) {
+  // Scaling by the whole weight keeps the subtraction in whole numbers. So no digits cancel, and
+  // values that are all the same have a spread of exactly 0.
+  deviation = F64(i128(value) * @weight - @total)
+
+  // Repeats vary independently. A sampled case moves its whole weight at once, so it's squared.
+  times = match @kind {
+    :repeats => F64(weight)
+    :sampling => F64(weight) * F64(weight)
+  }
+
   @squares.add(times * deviation * deviation)
 }
 
-// Returns the variance of `total`. Without sampling weights, that's `size` times the placements'
-// sample variance.
+// Returns the variance of `total`. For repeats, that's `weight` times the values' sample variance.
 fn Spread.variance(self) -> F64 {
-  sampled = @sampled else return @squares.value() / (F64(@size) * F64(@size - 1))
-  F64(sampled) / F64(sampled - 1) * @squares.value() / (F64(@size) * F64(@size))
+  squares = @squares.value()
+  match @kind {
+    :repeats => squares / (F64(@weight) * F64(@weight - 1))
+    :sampling => F64(@cases) / F64(@cases - 1) * squares / (F64(@weight) * F64(@weight))
+  }
 }
 
 fn standard_error(positives: Spread, negatives: Spread) -> F64 {
-  all_halves = 2.0 * F64(positives.size) * F64(negatives.size)
+  all_halves = 2.0 * F64(positives.weight) * F64(negatives.weight)
   (positives.variance() + negatives.variance()).sqrt() / all_halves
 }

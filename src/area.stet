@@ -32,7 +32,6 @@ pub fn Sweep.area(self) -> Area {
   claim result.tied_pairs == @positives.sum(p => @negatives.count(n => p == n))
   claim result.pairs == @positives.size * @negatives.size
 
-  totals = @rows[0].counts
   var ordered_pairs: i128 = 0, tied_pairs: i128 = 0
   for at in 1..@rows.size {
     invariant ordered_pairs == ordered_so_far(@rows[at - 1].cutoff, @positives, @negatives)
@@ -46,7 +45,8 @@ pub fn Sweep.area(self) -> Area {
     tied_pairs += i128(tie.positives) * tie.negatives
   }
 
-  pairs = i128(totals.misses) * totals.correct_rejections
+  totals = @totals()
+  pairs = i128(totals.positives) * totals.negatives
 
   // The last row flags every positive case, so the loop's bound is now all the pairs.
   prove @rows[@rows.size - 1].counts.hits == @positives.size

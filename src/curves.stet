@@ -84,7 +84,7 @@ pub fn Sweep.average_precision(self) -> F64 {
     total.add(F64(@tie_at(at).positives) * precision)
   }
 
-  total.value() / F64(@rows[0].counts.positives())
+  total.value() / F64(@totals().positives)
 }
 
 pub spec fn share_flagged(scores: [F64], cutoff: Cutoff) -> F64 {

@@ -21,35 +21,46 @@ pub fn Sweep.estimate_area(self, confidence: Confidence = 0.95) -> Estimate fail
 
   claim if succeeds { identical(result.value, @area().value()) }
   claim if succeeds { result.has_interval(confidence, lowest: 0.0) }
-
-  spec of_positives = squares_by_score(@rows[1..], true, @positives, @negatives)
-  spec of_negatives = squares_by_score(@rows[1..], false, @positives, @negatives)
   claim if succeeds and @sample is none {
-    identical(
-      result.standard_error,
-      error_of(of_positives, @positives.size, of_negatives, @negatives.size),
-    )
+    identical(result.standard_error, repeats_error(@rows, @positives, @negatives))
   }
 
   claim if succeeds and @sample is some(sample) {
     identical(result.standard_error, sampling_error(sample, @positives, @negatives))
   }
 
-  if @sample is some(sample) { return @estimate_from(sample, confidence) }
-
-  totals = @rows[0].counts
-  if totals.positives() < 2 or totals.negatives() < 2 {
-    fail :too_few_cases(totals.misses, totals.correct_rejections)
+  seen = @cases_seen()
+  if seen.positives < 2 or seen.negatives < 2 {
+    fail :too_few_cases(seen.positives, seen.negatives)
   }
 
   area = @area()
-  var positives = Spread.new(:repeats, totals.misses, totals.misses, area.halves())
-  var negatives =
-    Spread.new(:repeats, totals.correct_rejections, totals.correct_rejections, area.halves())
-  proof placements_add_up(@positives, @negatives)
+  error = match @sample {
+    none => @error_from_rows(area.halves())
+    some(sample) => @error_from_sample(sample, area.halves())
+  }
+
+  Estimate.around(area.value(), error, confidence, lowest: 0.0)
+}
+
+// Counts the cases that were really seen. A repeat was, and what a sampled case stands for wasn't.
+fn Sweep.cases_seen(self) -> Tally {
+  sample = @sample else return @totals()
+  Tally { positives: sample.positives.size, negatives: sample.negatives.size }
+}
+
+// Returns the area's standard error if there are no weights, or they're repeats. Cases that share a
+// score are then alike, so they're taken a row at a time. `halves` is the area in halves.
+fn Sweep.error_from_rows(self, halves: Halves) -> F64 {
+  proved require halves == halves_between(@positives, @negatives)
+  claim identical(result, repeats_error(@rows, @positives, @negatives))
+
+  spec of_positives = squares_by_score(@rows[1..], true, @positives, @negatives)
+  spec of_negatives = squares_by_score(@rows[1..], false, @positives, @negatives)
+  totals = @totals()
+  var positives = Spread.new(:repeats, totals.positives, totals.positives, halves)
+  var negatives = Spread.new(:repeats, totals.negatives, totals.negatives, halves)
   for at in 1..@rows.size {
-    invariant positives.weight == @positives.size and positives.total == area.halves()
-    invariant negatives.weight == @negatives.size and negatives.total == area.halves()
     invariant identical(positives.squares, sum_of(of_positives[..at - 1]))
     invariant identical(negatives.squares, sum_of(of_negatives[..at - 1]))
 
@@ -59,41 +70,26 @@ pub fn Sweep.estimate_area(self, confidence: Confidence = 0.95) -> Estimate fail
     negatives.add(@placement_at(at, false), tie.negatives)
   }
 
-  Estimate.around(area.value(), standard_error(positives, negatives), confidence, lowest: 0.0)
+  standard_error(positives, negatives)
 }
 
-// With sampling weights, cases that share a score can't be lumped, so this takes them one by one.
-fn Sweep.estimate_from(self, sample: Sample, confidence: Confidence) -> Estimate fails Problem {
+// Returns the area's standard error under sampling weights. Each weight is squared, so cases that
+// share a score can't be lumped, and are taken one by one.
+fn Sweep.error_from_sample(self, sample: Sample, halves: Halves) -> F64 {
   proved require stands_for(sample.positives, @positives), stands_for(sample.negatives, @negatives)
-  claim succeeds == (sample.positives.size >= 2 and sample.negatives.size >= 2)
-  claim if fails problem {
-    problem is :too_few_cases(p, n) and p == sample.positives.size and n == sample.negatives.size
-  }
+  proved require halves == halves_between(@positives, @negatives)
+  claim identical(result, sampling_error(sample, @positives, @negatives))
 
-  claim if succeeds {
-    identical(result.value, @area().value())
-      and result.has_interval(confidence, lowest: 0.0)
-      and identical(result.standard_error, sampling_error(sample, @positives, @negatives))
-  }
-
-  if sample.positives.size < 2 or sample.negatives.size < 2 {
-    fail :too_few_cases(sample.positives.size, sample.negatives.size)
-  }
-
-  area = @area()
   of_positives = @placements(sample.positives.map(case => case.score), true)
   of_negatives = @placements(sample.negatives.map(case => case.score), false)
-  prove weight_of(sample.positives) == @rows[0].counts.misses
-  prove weight_of(sample.negatives) == @rows[0].counts.correct_rejections
+  prove weight_of(sample.positives) == @totals().positives
+  prove weight_of(sample.negatives) == @totals().negatives
   prove of_positives == placements_of(sample.positives, true, @positives, @negatives)
   prove of_negatives == placements_of(sample.negatives, false, @positives, @negatives)
-  prove area.halves() == halves_between(@positives, @negatives)
-  error = standard_error(
-    Spread.weighted(of_positives, sample.positives, :sampling, area.halves()),
-    Spread.weighted(of_negatives, sample.negatives, :sampling, area.halves()),
+  standard_error(
+    Spread.weighted(of_positives, sample.positives, :sampling, halves),
+    Spread.weighted(of_negatives, sample.negatives, :sampling, halves),
   )
-
-  Estimate.around(area.value(), error, confidence, lowest: 0.0)
 }
 
 // `lowest` is the least that the true value can be. The most is always 1.

@@ -22,8 +22,8 @@ pub fn Sweep.effective_cases(self) -> EffectiveCases {
     return EffectiveCases { positives: worth(sample.positives), negatives: worth(sample.negatives) }
   }
 
-  totals = @rows[0].counts
-  EffectiveCases { positives: F64(totals.positives()), negatives: F64(totals.negatives()) }
+  totals = @totals()
+  EffectiveCases { positives: F64(totals.positives), negatives: F64(totals.negatives) }
 }
 
 fn worth(cases: [WeightedCase]) -> F64 {

@@ -67,11 +67,20 @@ pub fn Sweep.counts_at(self, cutoff: Cutoff) -> Counts {
   @rows[at].counts
 }
 
-// The numbers of cases that share one score.
-data Tie { positives: Size, negatives: Size }
+// How many cases there are of each outcome.
+data Tally { positives: Size, negatives: Size }
 
-// Returns the cases that this row flags and the one before it doesn't.
-fn Sweep.tie_at(self, at: Int) -> Tie {
+// Counts all the cases, each as many times as its weight.
+fn Sweep.totals(self) -> Tally {
+  claim result.positives == @positives.size and result.negatives == @negatives.size
+
+  // The first row flags nothing, so it misses every positive case and rejects every negative one.
+  unflagged = @rows[0].counts
+  Tally { positives: unflagged.misses, negatives: unflagged.correct_rejections }
+}
+
+// Counts the cases that have this row's score, which it flags and the row before it doesn't.
+fn Sweep.tie_at(self, at: Int) -> Tally {
   require 1 <= at < @rows.size
   claim result.positives == @rows[at].counts.hits - @rows[at - 1].counts.hits
   claim result.negatives == @rows[at].counts.false_alarms - @rows[at - 1].counts.false_alarms
@@ -79,7 +88,7 @@ fn Sweep.tie_at(self, at: Int) -> Tie {
   proof counts_never_fall(@rows[at - 1].cutoff, @rows[at].cutoff, @positives, @negatives)
   before = @rows[at - 1].counts
   after = @rows[at].counts
-  Tie { positives: after.hits - before.hits, negatives: after.false_alarms - before.false_alarms }
+  Tally { positives: after.hits - before.hits, negatives: after.false_alarms - before.false_alarms }
 }
 
 // Merges two ascending lists from their high ends. What's left of each is what isn't flagged yet.

@@ -3,6 +3,19 @@
 
 part of cutoffs
 
+// The standard error of a sweep's area, unless it has sampling weights. `positives` and `negatives`
+// are its cases written out.
+pub spec fn repeats_error(rows: [Row], positives: [F64], negatives: [F64]) -> F64 {
+  require rows.size > 0
+
+  error_of(
+    squares_by_score(rows[1..], true, positives, negatives),
+    positives.size,
+    squares_by_score(rows[1..], false, positives, negatives),
+    negatives.size,
+  )
+}
+
 // The standard error of the difference between two scorers' areas.
 pub spec fn paired_error(first: [F64], second: [F64], outcomes: [Bool]) -> F64 {
   require first.size == outcomes.size, second.size == outcomes.size

@@ -61,16 +61,13 @@ pub fn compare(
 
   a = Scorer.new(first, outcomes, confidence)
   b = Scorer.new(second, outcomes, confidence)
-
-  // The spread of the differences gives var(a) + var(b) - 2 cov(a, b), without the digits that this
-  // subtraction would lose for two scorers that are nearly alike.
   lead = a.area.halves() - b.area.halves()
   proof cases_pair_up(first, second, outcomes, true, a.positive_placements, b.positive_placements)
   proof cases_pair_up(first, second, outcomes, false, a.negative_placements, b.negative_placements)
   prove lead == exact_lead
   error = standard_error(
-    spread_of_differences(a.positive_placements, b.positive_placements, lead),
-    spread_of_differences(a.negative_placements, b.negative_placements, lead),
+    spread_of_leads(a.positive_placements, b.positive_placements, lead),
+    spread_of_leads(a.negative_placements, b.negative_placements, lead),
   )
 
   Comparison.of(a, b, error, confidence)
@@ -133,17 +130,32 @@ pub fn compare_weighted(
   lead = a.area.halves() - b.area.halves()
   positives = select_cases(first, outcomes, weights, true)
   negatives = select_cases(first, outcomes, weights, false)
-  positive_leads = subtract(a.positive_placements, b.positive_placements)
-  negative_leads = subtract(a.negative_placements, b.negative_placements)
+  positive_weights = positives.map(case => case.weight)
+  negative_weights = negatives.map(case => case.weight)
   proof weighted_cases_line_up(first, second, outcomes, weights, true, outcomes.size)
   proof weighted_cases_line_up(first, second, outcomes, weights, false, outcomes.size)
   proof outcomes_share_the_weight(outcomes, weights, weights.size)
-  prove positive_leads == weighted_leads(first, second, outcomes, weights, true, outcomes.size)
-  prove negative_leads == weighted_leads(first, second, outcomes, weights, false, outcomes.size)
+  prove differences(a.positive_placements, b.positive_placements)
+    == weighted_leads(first, second, outcomes, weights, true, outcomes.size)
+  prove differences(a.negative_placements, b.negative_placements)
+    == weighted_leads(first, second, outcomes, weights, false, outcomes.size)
   prove lead == exact_lead and a.area.pairs == pairs
+  proof weights_decide_the_squares(
+    differences(a.positive_placements, b.positive_placements),
+    positives,
+    kind,
+    lead,
+  )
+  proof weights_decide_the_squares(
+    differences(a.negative_placements, b.negative_placements),
+    negatives,
+    kind,
+    lead,
+  )
+  prove positive_weights == weights_of(positives) and negative_weights == weights_of(negatives)
   error = standard_error(
-    Spread.weighted(positive_leads, positives, kind, lead),
-    Spread.weighted(negative_leads, negatives, kind, lead),
+    spread_of_leads(a.positive_placements, b.positive_placements, lead, positive_weights, kind),
+    spread_of_leads(a.negative_placements, b.negative_placements, lead, negative_weights, kind),
   )
 
   Comparison.of(a, b, error, confidence)
@@ -241,31 +253,33 @@ fn Scorer.weighted(
   }
 }
 
-fn spread_of_differences(first: [Placement], second: [Placement], total: Halves) -> Spread {
+// Returns the spread of one outcome's leads. A case's lead is its placement by the first scorer
+// minus its placement by the second. That gives var(a) + var(b) - 2 cov(a, b), without the digits
+// that this subtraction would lose for two scorers that are nearly alike.
+fn spread_of_leads(
+  first: [Placement],
+  second: [Placement],
+  total: Halves,
+  weights: [Int]? = none,
+  kind: WeightKind = :repeats,
+) -> Spread {
   require first.size == second.size
+  require if weights is some(given) { given.size == first.size }
+  proved require if weights is some(given) {
+    given.sum() <= max_total_weight and every weight in given { weight > 0 }
+  }
 
-  spec squares = differences(first, second).map(value => square_of(value, 1, first.size, total))
-  claim result.weight == first.size and identical(result.squares, sum_of(squares))
-  claim result.kind is :repeats
+  spec squares = squares_by_weight(differences(first, second), weights, kind, total)
+  claim result.kind == kind and result.cases == first.size
+  claim result.weight == (weights?.sum() else first.size)
+  claim identical(result.squares, sum_of(squares))
 
-  var spread = Spread.new(:repeats, first.size, first.size, total)
+  var spread = Spread.new(kind, first.size, weights?.sum() else first.size, total)
   for i in 0..first.size {
     invariant identical(spread.squares, sum_of(squares[..i]))
 
-    spread.add(first[i] - second[i], 1)
+    spread.add(first[i] - second[i], if weights is some(given) { given[i] } else { 1 })
   }
 
   spread
-}
-
-fn subtract(first: [Placement], second: [Placement]) -> List<Int> {
-  require first.size == second.size
-
-  List.filled_by(first.size, i => first[i] - second[i])
-}
-
-spec fn differences(first: [Placement], second: [Placement]) -> [Int] {
-  require first.size == second.size
-
-  range_list(0, first.size).map(i => first[i] - second[i])
 }

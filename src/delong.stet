@@ -87,8 +87,8 @@ fn Sweep.error_from_sample(self, sample: Sample, halves: Halves) -> F64 {
   prove of_positives == placements_of(sample.positives, true, @positives, @negatives)
   prove of_negatives == placements_of(sample.negatives, false, @positives, @negatives)
   standard_error(
-    Spread.weighted(of_positives, sample.positives, :sampling, halves),
-    Spread.weighted(of_negatives, sample.negatives, :sampling, halves),
+    Spread.sampled(of_positives, sample.positives, halves),
+    Spread.sampled(of_negatives, sample.negatives, halves),
   )
 }
 

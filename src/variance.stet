@@ -17,25 +17,20 @@ fn Spread.new(kind: WeightKind, cases: Size, weight: Size, total: Halves) -> Spr
   Spread { kind, cases, weight, total, squares: math.ExactSum.new() }
 }
 
-// `values[i]` belongs to `cases[i]`.
-fn Spread.weighted(
-  values: [Int],
-  cases: [WeightedCase],
-  kind: WeightKind,
-  total: Halves,
-) -> Spread {
-  require values.size == cases.size
+// `placements[i]` belongs to `cases[i]`, whose weight is a sampling weight.
+fn Spread.sampled(placements: [Int], cases: [WeightedCase], total: Halves) -> Spread {
+  require placements.size == cases.size
   proved require weight_of(cases) <= 1 << 56
 
-  spec squares = weighted_squares(values, cases, kind, total)
-  claim result.kind == kind and result.cases == cases.size and result.weight == weight_of(cases)
-  claim identical(result.squares, sum_of(squares))
+  spec squares = weighted_squares(placements, cases, :sampling, total)
+  claim result.kind is :sampling and result.cases == cases.size
+  claim result.weight == weight_of(cases) and identical(result.squares, sum_of(squares))
 
-  var spread = Spread.new(kind, cases.size, cases.sum(case => case.weight), total)
+  var spread = Spread.new(:sampling, cases.size, cases.sum(case => case.weight), total)
   for i, case in cases {
     invariant identical(spread.squares, sum_of(squares[..i]))
 
-    spread.add(values[i], case.weight)
+    spread.add(placements[i], case.weight)
   }
 
   spread

@@ -167,6 +167,7 @@ proof fn cases_pair_up(
   spec leads = leads_with(first, second, outcomes, outcome, outcomes.size)
   claim by_first.size == by_second.size and differences(by_first, by_second) == leads
   claim leads.sum() == halves_of(first, outcomes) - halves_of(second, outcomes)
+  claim identical(squares_by_weight(leads, none, :repeats, leads.sum()), squares_of(leads))
 
   selections_line_up(first, second, outcomes, outcome, outcomes.size)
 
@@ -183,6 +184,12 @@ proof fn placements_add_up_among(scores: [F64], outcomes: [Bool], outcome: Bool)
     == halves_of(scores, outcomes)
 
   placements_add_up(scores_with(scores, outcomes, true), scores_with(scores, outcomes, false))
+}
+
+spec fn differences(first: [Placement], second: [Placement]) -> [Int] {
+  require first.size == second.size
+
+  range_list(0, first.size).map(i => first[i] - second[i])
 }
 
 spec fn are_placements(

@@ -59,8 +59,6 @@ pub spec fn weighted_variance(
   }
 }
 
-// Each value's squared distance from the mean `total / W`, times its case's weight, or for sampling
-// weights the square of that. The distance is multiplied by W, which makes it a whole number.
 pub spec fn weighted_squares(
   values: [Int],
   cases: [WeightedCase],
@@ -69,14 +67,18 @@ pub spec fn weighted_squares(
 ) -> [F64] {
   require values.size == cases.size
 
-  range_list(0, cases.size).map(i => {
-    weight = float_of(cases[i].weight)
-    distance = float_of(values[i] * weight_of(cases) - total)
-    match kind {
-      :repeats => weight * distance * distance
-      :sampling => weight * weight * distance * distance
-    }
-  })
+  range_list(0, cases.size)
+    .map(i => weighted_square(values[i], cases[i].weight, kind, weight_of(cases), total))
+}
+
+// A value's squared distance from the mean `total / w`, times its case's weight, or for sampling
+// weights the square of that. The distance is multiplied by w, which makes it a whole number.
+pub spec fn weighted_square(value: Int, weight: Int, kind: WeightKind, w: Int, total: Int) -> F64 {
+  distance = float_of(value * w - total)
+  match kind {
+    :repeats => float_of(weight) * distance * distance
+    :sampling => float_of(weight) * float_of(weight) * distance * distance
+  }
 }
 
 // The standard error of the difference between two scorers' areas.
@@ -150,6 +152,32 @@ pub spec fn weighted_halves(scores: [F64], outcomes: [Bool], weights: [Int]) -> 
   halves_between(
     written_out(cases_with(scores, outcomes, weights, true)),
     written_out(cases_with(scores, outcomes, weights, false)),
+  )
+}
+
+// As `weighted_squares`, given just the weights. If there are none, each value weighs 1.
+spec fn squares_by_weight(values: [Int], weights: [Int]?, kind: WeightKind, total: Int) -> [F64] {
+  require if weights is some(given) { given.size == values.size }
+
+  given =
+    weights else return values.map(value => weighted_square(value, 1, kind, values.size, total))
+  range_list(0, values.size)
+    .map(i => weighted_square(values[i], given[i], kind, given.sum(), total))
+}
+
+spec fn weights_of(cases: [WeightedCase]) -> [Int] { cases.map(case => case.weight) }
+
+proof fn weights_decide_the_squares(
+  values: [Int],
+  cases: [WeightedCase],
+  kind: WeightKind,
+  total: Int,
+) {
+  require values.size == cases.size
+  claim weights_of(cases).sum() == weight_of(cases)
+  claim identical(
+    squares_by_weight(values, weights_of(cases), kind, total),
+    weighted_squares(values, cases, kind, total),
   )
 }
 

@@ -46,16 +46,32 @@ fn check_cases(scores: [F64], outcomes: [Bool]) fails Problem {
   if not outcomes.has(false) { fail :no_negatives }
 }
 
-// Returns the scores of the cases that have this outcome, in the order of the cases.
-fn select_scores(scores: [F64], outcomes: [Bool], outcome: Bool) -> List<F64> {
+// Returns the scores of the cases that have this outcome, in the order of the cases. If there are
+// weights, it leaves out the cases of weight 0.
+fn select_scores(
+  scores: [F64],
+  outcomes: [Bool],
+  outcome: Bool,
+  weights: [Int]? = none,
+) -> List<F64> {
   require scores.size == outcomes.size
-  claim identical(result, scores_with(scores, outcomes, outcome))
-  claim result.size == outcomes.count(each => each == outcome)
+  require if weights is some(given) { given.size == scores.size }
+  claim if weights is none {
+    identical(result, scores_with(scores, outcomes, outcome))
+      and result.size == outcomes.count(each => each == outcome)
+  }
+
+  claim if weights is some(given) {
+    identical(result, scores_of(cases_with(scores, outcomes, given, outcome)))
+  }
+
   claim if has_no_nan(scores) { has_no_nan(result) }
 
   var selected = List<F64>()
   for index, score in scores {
-    if outcomes[index] == outcome { selected.push(score) }
+    if outcomes[index] != outcome { continue }
+    if weights is some(given) and given[index] <= 0 { continue }
+    selected.push(score)
   }
 
   selected

@@ -125,34 +125,15 @@ pub fn compare_weighted(
     )
   }
 
-  a = Scorer.weighted(first, outcomes, weights, kind, confidence)
-  b = Scorer.weighted(second, outcomes, weights, kind, confidence)
+  a = Scorer.new(first, outcomes, confidence, weights, kind)
+  b = Scorer.new(second, outcomes, confidence, weights, kind)
   lead = a.area.halves() - b.area.halves()
-  positives = select_cases(first, outcomes, weights, true)
-  negatives = select_cases(first, outcomes, weights, false)
-  positive_weights = positives.map(case => case.weight)
-  negative_weights = negatives.map(case => case.weight)
-  proof weighted_cases_line_up(first, second, outcomes, weights, true, outcomes.size)
-  proof weighted_cases_line_up(first, second, outcomes, weights, false, outcomes.size)
+  positive_weights = select_weights(outcomes, weights, true)
+  negative_weights = select_weights(outcomes, weights, false)
+  proof weighted_cases_pair_up(first, second, outcomes, weights, kind, true, a, b)
+  proof weighted_cases_pair_up(first, second, outcomes, weights, kind, false, a, b)
   proof outcomes_share_the_weight(outcomes, weights, weights.size)
-  prove differences(a.positive_placements, b.positive_placements)
-    == weighted_leads(first, second, outcomes, weights, true, outcomes.size)
-  prove differences(a.negative_placements, b.negative_placements)
-    == weighted_leads(first, second, outcomes, weights, false, outcomes.size)
   prove lead == exact_lead and a.area.pairs == pairs
-  proof weights_decide_the_squares(
-    differences(a.positive_placements, b.positive_placements),
-    positives,
-    kind,
-    lead,
-  )
-  proof weights_decide_the_squares(
-    differences(a.negative_placements, b.negative_placements),
-    negatives,
-    kind,
-    lead,
-  )
-  prove positive_weights == weights_of(positives) and negative_weights == weights_of(negatives)
   error = standard_error(
     spread_of_leads(a.positive_placements, b.positive_placements, lead, positive_weights, kind),
     spread_of_leads(a.negative_placements, b.negative_placements, lead, negative_weights, kind),
@@ -192,6 +173,7 @@ pub spec fn Comparison.has_test(self, exact_lead: Int) -> Bool {
 }
 
 // What a comparison needs of one scorer. Keeping just this frees its sweep before the next is made.
+// The placements are in the caller's order, and leave out the cases of weight 0.
 type Scorer {
   area: Area,
   estimate: Estimate,
@@ -199,57 +181,53 @@ type Scorer {
   negative_placements: List<Placement>,
 }
 
-fn Scorer.new(scores: [F64], outcomes: [Bool], confidence: Confidence) -> Scorer fails Problem {
-  sweep = Sweep.new(scores, outcomes)
-  Scorer {
-    area: sweep.area(),
-    estimate: sweep.estimate_area(confidence),
-    positive_placements: sweep.placements(select_scores(scores, outcomes, true), true),
-    negative_placements: sweep.placements(select_scores(scores, outcomes, false), false),
-  }
-}
-
-// The placements are those of the cases whose weight is above 0.
-fn Scorer.weighted(
+fn Scorer.new(
   scores: [F64],
   outcomes: [Bool],
-  weights: [Int],
-  kind: WeightKind,
   confidence: Confidence,
+  weights: [Int]? = none,
+  kind: WeightKind = :repeats,
 ) -> Scorer fails Problem {
-  claim succeeds == can_be_estimated_by_weight(scores, outcomes, weights, kind)
-  claim if fails problem {
-    is_first_weighted_problem(problem, scores, outcomes, weights, kind)
+  claim if weights is some(given) {
+    succeeds == can_be_estimated_by_weight(scores, outcomes, given, kind)
   }
 
-  claim if succeeds {
+  claim if weights is some(given) and fails problem {
+    is_first_weighted_problem(problem, scores, outcomes, given, kind)
+  }
+
+  claim if weights is some(given) and succeeds {
     identical(
       result.estimate,
-      Sweep.weighted(scores, outcomes, weights, kind).estimate_area(confidence),
+      Sweep.weighted(scores, outcomes, given, kind).estimate_area(confidence),
     )
-  }
-
-  claim if succeeds {
-    result.area.halves() == weighted_halves(scores, outcomes, weights)
+      and result.area.halves() == weighted_halves(scores, outcomes, given)
       and result.area.pairs
-        == weight_with(outcomes, weights, true) * weight_with(outcomes, weights, false)
+        == weight_with(outcomes, given, true) * weight_with(outcomes, given, false)
   }
 
-  claim if succeeds {
-    result.positive_placements == weighted_placements(scores, outcomes, weights, true)
-      and result.negative_placements == weighted_placements(scores, outcomes, weights, false)
+  claim if weights is some(given) and succeeds {
+    result.positive_placements == weighted_placements(scores, outcomes, given, true)
+      and result.negative_placements == weighted_placements(scores, outcomes, given, false)
   }
 
-  sweep = Sweep.weighted(scores, outcomes, weights, kind)
-  positives = select_cases(scores, outcomes, weights, true)
-  negatives = select_cases(scores, outcomes, weights, false)
-  proof writing_out_keeps_scores(positives)
-  proof writing_out_keeps_scores(negatives)
+  sweep = match weights {
+    none => Sweep.new(scores, outcomes)
+    some(given) => Sweep.weighted(scores, outcomes, given, kind)
+  }
+
+  if weights is some(given) {
+    proof writing_out_keeps_scores(cases_with(scores, outcomes, given, true))
+    proof writing_out_keeps_scores(cases_with(scores, outcomes, given, false))
+    proof weights_line_up(scores, outcomes, given, true, scores.size)
+    proof weights_line_up(scores, outcomes, given, false, scores.size)
+  }
+
   Scorer {
     area: sweep.area(),
     estimate: sweep.estimate_area(confidence),
-    positive_placements: sweep.placements(positives.map(case => case.score), true),
-    negative_placements: sweep.placements(negatives.map(case => case.score), false),
+    positive_placements: sweep.placements(select_scores(scores, outcomes, true, weights), true),
+    negative_placements: sweep.placements(select_scores(scores, outcomes, false, weights), false),
   }
 }
 

@@ -165,22 +165,6 @@ spec fn squares_by_weight(values: [Int], weights: [Int]?, kind: WeightKind, tota
     .map(i => weighted_square(values[i], given[i], kind, given.sum(), total))
 }
 
-spec fn weights_of(cases: [WeightedCase]) -> [Int] { cases.map(case => case.weight) }
-
-proof fn weights_decide_the_squares(
-  values: [Int],
-  cases: [WeightedCase],
-  kind: WeightKind,
-  total: Int,
-) {
-  require values.size == cases.size
-  claim weights_of(cases).sum() == weight_of(cases)
-  claim identical(
-    squares_by_weight(values, weights_of(cases), kind, total),
-    weighted_squares(values, cases, kind, total),
-  )
-}
-
 // Selecting one outcome's cases, and dropping those of weight 0, keeps the two scorers in step.
 proof fn weighted_cases_line_up(
   first: [F64],
@@ -205,4 +189,39 @@ proof fn weighted_cases_line_up(
   if end > 0 {
     weighted_cases_line_up(first, second, outcomes, weights, outcome, end - 1)
   }
+}
+
+// The two scorers' lists of placements and the list of weights hold each case at the same index.
+proof fn weighted_cases_pair_up(
+  first: [F64],
+  second: [F64],
+  outcomes: [Bool],
+  weights: [Int],
+  kind: WeightKind,
+  outcome: Bool,
+  a: Scorer,
+  b: Scorer,
+) {
+  spec by_first = if outcome { a.positive_placements } else { a.negative_placements }
+  spec by_second = if outcome { b.positive_placements } else { b.negative_placements }
+
+  require first.size == outcomes.size, second.size == outcomes.size, weights.size == outcomes.size
+  require every weight in weights { 0 <= weight < 1 << 63 }
+  require by_first == weighted_placements(first, outcomes, weights, outcome)
+  require by_second == weighted_placements(second, outcomes, weights, outcome)
+
+  spec leads = weighted_leads(first, second, outcomes, weights, outcome, outcomes.size)
+  spec cases = cases_with(first, outcomes, weights, outcome)
+  spec selected = selected_weights(outcomes, weights, outcome)
+  spec total =
+    weighted_halves(first, outcomes, weights) - weighted_halves(second, outcomes, weights)
+  claim by_first.size == by_second.size == selected.size == cases.size
+  claim differences(by_first, by_second) == leads and selected.sum() == weight_of(cases)
+  claim identical(
+    squares_by_weight(differences(by_first, by_second), selected, kind, total),
+    weighted_squares(leads, cases, kind, total),
+  )
+
+  weighted_cases_line_up(first, second, outcomes, weights, outcome, outcomes.size)
+  weights_line_up(first, outcomes, weights, outcome, outcomes.size)
 }

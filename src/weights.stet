@@ -127,6 +127,23 @@ fn select_cases(
   selected
 }
 
+// Returns just the weights of those cases.
+fn select_weights(outcomes: [Bool], weights: [Int], outcome: Bool) -> List<Int> {
+  require outcomes.size == weights.size
+  claim result == selected_weights(outcomes, weights, outcome)
+  claim every weight in result { weight > 0 }
+  claim if every weight in weights { weight >= 0 } {
+    result.sum() == weight_with(outcomes, weights, outcome)
+  }
+
+  var selected = List<Int>()
+  for index, weight in weights {
+    if outcomes[index] == outcome and weight > 0 { selected.push(weight) }
+  }
+
+  selected
+}
+
 // Sweeps two ascending lists as if each case were one, and then weighs each row. The cases that a
 // row doesn't flag are the first ones of each list.
 fn sweep_weighted(positives: [WeightedCase], negatives: [WeightedCase]) -> List<Row> {
@@ -255,6 +272,13 @@ pub spec fn number_with(outcomes: [Bool], weights: [Int], outcome: Bool) -> Int 
   last = weights.size - 1
   earlier = number_with(outcomes, weights[..last], outcome)
   if outcomes.get(last) == outcome and weights[last] > 0 { earlier + 1 } else { earlier }
+}
+
+// The weights of the cases that have this outcome and a weight above 0.
+spec fn selected_weights(outcomes: [Bool], weights: [Int], outcome: Bool) -> [Int] {
+  last = weights.last() else return []
+  earlier = selected_weights(outcomes, weights[..weights.size - 1], outcome)
+  if outcomes.get(weights.size - 1) == outcome and last > 0 { earlier + [last] } else { earlier }
 }
 
 // How many cases of this outcome were really seen.

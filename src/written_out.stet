@@ -110,6 +110,19 @@ proof fn writing_out_keeps_scores(cases: [WeightedCase]) {
   prove identical(written_out(cases)[written_out(cases).size - 1], last.score)
 }
 
+// The cases that are selected before `end` have the weights that are selected without their scores.
+proof fn weights_line_up(scores: [F64], outcomes: [Bool], weights: [Int], outcome: Bool, end: Int) {
+  require 0 <= end <= scores.size, end <= weights.size
+  require every weight in weights { 0 <= weight < 1 << 63 }
+
+  spec cases = cases_with(scores[..end], outcomes, weights, outcome)
+  claim cases.map(case => case.weight) == selected_weights(outcomes, weights[..end], outcome)
+  claim cases.size == number_with(outcomes, weights[..end], outcome)
+  claim weight_of(cases) == weight_with(outcomes, weights[..end], outcome)
+
+  if end > 0 { weights_line_up(scores, outcomes, weights, outcome, end - 1) }
+}
+
 proof fn order_of_cases_is_ignored(cases: [WeightedCase], given: [WeightedCase]) {
   require is_permutation(cases, given)
   claim stands_for(cases, written_out(given))

@@ -22,6 +22,7 @@ part src/curves
 part src/area
 part src/places
 part src/choice
+part src/choice_spec
 part src/normal
 part src/placements
 part src/variance

@@ -27,6 +27,21 @@ pub proof fn every_case_is_counted(scores: [F64], outcomes: [Bool], lowest: F64)
   }
 }
 
+// The choice makes no mistake that a permitted cutoff avoids for free, even one that costs nothing.
+pub proof fn no_mistake_is_needless(
+  sweep: Sweep,
+  costs: Costs,
+  limits: Limits,
+  places: MaxPlaces,
+  cutoff: Cutoff,
+) {
+  spec other = sweep.counts_at(cutoff)
+  claim if cutoffs.is_within(other, limits) and cutoffs.fits(cutoff, places) {
+    sweep.cheapest(costs, limits, places) is some(choice)
+      and not cutoffs.is_plainly_better(other, choice.counts)
+  }
+}
+
 // A limit that the caller leaves out rules nothing out.
 pub proof fn default_limits_permit_everything(counts: Counts) { claim Limits {}.permits(counts) }
 

@@ -67,81 +67,39 @@ pub fn Sweep.cheapest(
       and choice.cost == cost_of(choice.counts, costs)
   }
 
-  // If any cutoff is permitted, there's a choice, and it costs no more.
+  // If any cutoff is permitted, there's a choice. It costs no more, and equal costs go to the
+  // fewest mistakes and then to the fewest flagged. proved.stet shows that no mistake is then
+  // needless.
   claim every cutoff: Cutoff {
     other = @counts_at(cutoff)
     if is_within(other, limits) and fits(cutoff, places) {
-      result is some(choice) and choice.cost <= cost_of(other, costs)
+      result is some(choice)
+        and choice.cost <= cost_of(other, costs)
+        and is_no_worse(choice.counts, other, costs)
     }
   }
 
-  // No mistake is needless, even one that costs nothing.
-  claim every cutoff: Cutoff {
-    other = @counts_at(cutoff)
-    if is_within(other, limits) and fits(cutoff, places) and result is some(choice) {
-      not is_plainly_better(other, choice.counts)
-    }
-  }
-
-  // Without places, the cutoff is `:above_all` or one of the scores.
-  claim if places == no_limit and result is some(choice) {
-    any row in @rows { identical(row.cutoff, choice.cutoff) }
-  }
-
-  // Of the cutoffs that flag the same cases, it's the highest. So flagging nothing is `:above_all`.
+  // Of the cutoffs that flag the same cases, it's the highest. So flagging nothing is `:above_all`,
+  // and without places any other cutoff is one of the scores.
   claim if result is some(choice) {
     is_highest(choice.cutoff, choice.counts, places, @positives, @negatives)
-  }
-
-  // Equal costs go to the fewest mistakes, and then to the fewest flagged.
-  claim every cutoff: Cutoff {
-    other = @counts_at(cutoff)
-    if is_within(other, limits) and fits(cutoff, places) and result is some(choice) {
-      is_no_worse(choice.counts, other, costs)
-    }
+      and (places != no_limit or any row in @rows { identical(row.cutoff, choice.cutoff) })
   }
 
   var best: Choice? = none
   for at, row in @rows {
-    invariant every i in 0..at {
-      if is_within(@rows[i].counts, limits) and @cutoff_for(i, places) is not none {
-        best is some(choice) and is_no_worse(choice.counts, @rows[i].counts, costs)
-      }
-    }
+    invariant @is_best_before(at, best, costs, limits, places)
 
-    invariant if best is some(choice) {
-      at > 0 and choice.counts.flagged() <= @rows[at - 1].counts.flagged()
-    }
-
-    // The best so far has its true counts and cost, and the highest cutoff that gives them.
-    invariant if best is some(choice) {
-      choice.counts.are_true(choice.cutoff, @positives, @negatives)
-        and choice.cost == cost_of(choice.counts, costs)
-        and fits(choice.cutoff, places)
-        and is_highest(choice.cutoff, choice.counts, places, @positives, @negatives)
-    }
-
-    if at > 0 {
-      proof counts_never_fall(@rows[at - 1].cutoff, row.cutoff, @positives, @negatives)
-    }
-
+    proof flagged_never_falls(self, at)
     if not limits.permits(row.counts) { continue }
-    candidate = Choice { cutoff: row.cutoff, counts: row.counts, cost: costs.total(row.counts) }
 
     // A later row flags no fewer cases, so it has to win on cost or mistakes.
-    if best is some(leader) {
-      proof winner_is_no_worse(candidate, leader, costs)
-    }
-
+    candidate = Choice { cutoff: row.cutoff, counts: row.counts, cost: costs.total(row.counts) }
     if best is some(leader) and not candidate.beats(leader) { continue }
-    best = Choice { ..candidate, cutoff: @cutoff_for(at, places) else continue }
-  }
 
-  prove every cutoff: Cutoff {
-    other = @counts_at(cutoff)
-    if best is some(choice) and is_plainly_better(other, choice.counts) {
-      not is_no_worse(choice.counts, other, costs)
-    }
+    // A row is passed over if no cutoff with so few places flags just what it does. This is asked
+    // last, since rounding takes the longest.
+    if @cutoff_for(at, places) is some(cutoff) { best = Choice { ..candidate, cutoff } }
   }
 
   best
@@ -180,88 +138,4 @@ fn Sweep.cutoff_for(self, at: Int, places: MaxPlaces) -> Cutoff? {
 
 fn Choice.beats(self, other: Choice) -> Bool {
   (@cost, @counts.mistakes()) < (other.cost, other.counts.mistakes())
-}
-
-pub spec fn cost_of(counts: Counts, costs: Costs) -> Int {
-  counts.misses * costs.miss + counts.false_alarms * costs.false_alarm
-}
-
-pub spec fn is_within(counts: Counts, limits: Limits) -> Bool {
-  flagged = counts.hits + counts.false_alarms
-  negatives = counts.false_alarms + counts.correct_rejections
-  F64(counts.hits) / F64(counts.hits + counts.misses) >= limits.min_recall
-    and F64(counts.false_alarms) / F64(negatives) <= limits.max_false_alarm_rate
-    and (flagged == 0 or F64(counts.hits) / F64(flagged) >= limits.min_precision)
-    and flagged <= limits.max_flagged
-}
-
-// Whether the cutoff has no more decimal places than were asked for, if any were.
-pub spec fn fits(cutoff: Cutoff, places: MaxPlaces) -> Bool {
-  if cutoff is :at_least(lowest) and places != no_limit { has_places(lowest, places) } else { true }
-}
-
-// Whether no higher cutoff fits the places and has these counts. None is higher than `:above_all`.
-pub spec fn is_highest(
-  cutoff: Cutoff,
-  counts: Counts,
-  places: MaxPlaces,
-  positives: [F64],
-  negatives: [F64],
-) -> Bool {
-  :at_least(lowest) = cutoff else return true
-  every other: Cutoff {
-    if fits(other, places) and counts.are_true(other, positives, negatives) { other.flags(lowest) }
-  }
-}
-
-// Whether `a` is as good as `b` by cost, then by mistakes, and then by how many cases it flags.
-pub spec fn is_no_worse(a: Counts, b: Counts, costs: Costs) -> Bool {
-  (cost_of(a, costs), a.misses + a.false_alarms, a.hits + a.false_alarms)
-    <= (cost_of(b, costs), b.misses + b.false_alarms, b.hits + b.false_alarms)
-}
-
-// Whether `a` has fewer mistakes of one kind than `b`, and no more of the other.
-pub spec fn is_plainly_better(a: Counts, b: Counts) -> Bool {
-  (a.misses < b.misses and a.false_alarms <= b.false_alarms)
-    or (a.false_alarms < b.false_alarms and a.misses <= b.misses)
-}
-
-proof fn winner_is_no_worse(later: Choice, leader: Choice, costs: Costs) {
-  require later.cost == cost_of(later.counts, costs), leader.cost == cost_of(leader.counts, costs)
-  require leader.counts.flagged() <= later.counts.flagged()
-  claim if later.beats(leader) {
-    is_no_worse(later.counts, leader.counts, costs)
-  } else {
-    is_no_worse(leader.counts, later.counts, costs)
-  }
-}
-
-// Whether the cutoff flags this row's score, and not the next row's.
-spec fn Sweep.is_in_row(self, cutoff: Cutoff, at: Int) -> Bool {
-  0 <= at < @rows.size
-    and cutoff.covers(@rows[at].cutoff)
-    and (at + 1 == @rows.size or not cutoff.covers(@rows[at + 1].cutoff))
-}
-
-proof fn counts_tell_the_row(sweep: Sweep, cutoff: Cutoff, at: Int) {
-  require 0 <= at < sweep.rows.size
-
-  spec row = sweep.rows[at]
-  claim row.counts.are_true(cutoff, sweep.positives, sweep.negatives) == sweep.is_in_row(cutoff, at)
-
-  equal_counts_flag_alike(cutoff, row.cutoff, sweep.positives)
-  equal_counts_flag_alike(cutoff, row.cutoff, sweep.negatives)
-  if at > 0 {
-    prove follows(sweep.rows[at - 1].cutoff, row.cutoff, sweep.positives, sweep.negatives)
-  }
-
-  if at + 1 < sweep.rows.size {
-    prove follows(row.cutoff, sweep.rows[at + 1].cutoff, sweep.positives, sweep.negatives)
-  }
-}
-
-// One of two cutoffs flags all that the other does, so they can't flag as many but different ones.
-proof fn equal_counts_flag_alike(a: Cutoff, b: Cutoff, scores: [F64]) {
-  claim (flagged_among(scores, a) == flagged_among(scores, b))
-    == every score in scores { a.flags(score) == b.flags(score) }
 }

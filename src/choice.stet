@@ -16,16 +16,18 @@ pub fn Costs.total(self, counts: Counts) -> i128 {
 // A share, such as 0.95. Check one that comes from outside with `Rate.of`.
 pub type Rate = F64 where 0.0 <= it <= 1.0
 
-// A `max_flagged` or `places` that rules nothing out, since no counts flag so many cases and no
-// float has so many places. Those two mustn't be optional: a check that fails returns none, which
-// would then pass for no limit.
+// A `max_flagged` or `places` that rules nothing out. Hits and false alarms are each a Size, of at
+// most 2^56, so this is one more than any counts can flag. No float has so many places either.
+//
+// Those two mustn't be optional: a check that fails returns none, which would then pass for no
+// limit. Saved limits hold this number, so it mustn't change.
 pub const no_limit: Int = (1 << 57) + 1
 
 // A Size, or `no_limit`. Check one that comes from outside with `Size.of`.
 pub type MaxFlagged = Int where 0 <= it <= 1 << 56 or it == no_limit
 
 // A Places, or `no_limit`. Check one that comes from outside with `Places.of`.
-pub type MaxPlaces = Int where 0 <= it <= 9 or it == no_limit
+pub type MaxPlaces = Int where Places.of(it) is not none or it == no_limit
 
 // A cutoff is permitted if it meets all of these. The defaults rule nothing out.
 pub data Limits {

@@ -32,18 +32,61 @@ Problem is Shown {
   }
 }
 
-fn check_cases(scores: [F64], outcomes: [Bool]) fails Problem {
-  claim succeeds == can_be_swept(scores, outcomes)
-  claim if fails problem { is_first_problem(problem, scores, outcomes) }
+// Fails with the first problem that the cases have, in the order of `Problem`. Having too few for
+// an estimate isn't one here, since they can still be swept.
+fn check_cases(scores: [F64], outcomes: [Bool], weights: [Int]? = none) fails Problem {
+  claim if weights is none {
+    succeeds == can_be_swept(scores, outcomes)
+      and (if fails problem { is_first_problem(problem, scores, outcomes) })
+  }
+
+  claim if weights is some(given) { succeeds == can_be_weighed(scores, outcomes, given) }
+
+  // The kind only decides how many cases are too few, so this holds for both.
+  claim if weights is some(given) and fails problem {
+    every kind: WeightKind {
+      is_first_weighted_problem(problem, scores, outcomes, given, kind)
+    }
+  }
 
   if scores.size != outcomes.size { fail :sizes_differ(scores.size, outcomes.size) }
+  if weights is some(given) and given.size != scores.size {
+    fail :weight_count_differs(given.size, scores.size)
+  }
 
   // A NaN is neither above nor below any cutoff. An infinite score, such as a log of odds, is.
   if scores.find_where(score => score.is_nan()) is some(index) { fail :score_is_nan(index) }
 
+  (has_positives, has_negatives) = match weights {
+    none => (outcomes.has(true), outcomes.has(false))
+    some(given) => {
+      totals = add_up_weights(outcomes, given)
+      (totals.positives > 0, totals.negatives > 0)
+    }
+  }
+
   // Recall would be 0/0 without a positive case, as would the false alarm rate without a negative.
-  if not outcomes.has(true) { fail :no_positives }
-  if not outcomes.has(false) { fail :no_negatives }
+  if not has_positives { fail :no_positives }
+  if not has_negatives { fail :no_negatives }
+}
+
+// Returns what each outcome weighs, and fails if a weight is negative or the total is too large.
+fn add_up_weights(outcomes: [Bool], weights: [Int]) -> Tally fails Problem {
+  require outcomes.size == weights.size
+
+  if weights.find_where(weight => weight < 0) is some(index) { fail :weight_is_negative(index) }
+
+  var positives = 0, negatives = 0
+  for index, weight in weights {
+    invariant positives == weight_with(outcomes, weights[..index], true)
+    invariant negatives == weight_with(outcomes, weights[..index], false)
+    invariant positives + negatives == weights[..index].sum() <= max_total_weight
+
+    if weight > max_total_weight - positives - negatives { fail :total_weight_too_large }
+    if outcomes[index] { positives += weight } else { negatives += weight }
+  }
+
+  Tally { positives, negatives }
 }
 
 // Returns the scores of the cases that have this outcome, in the order of the cases. If there are

@@ -43,7 +43,7 @@ pub fn Sweep.weighted(scores: [F64], outcomes: [Bool], weights: [Int], kind: Wei
       and is_permutation(sample.negatives, given_negatives)
   }
 
-  check_weighted_cases(scores, outcomes, weights)
+  check_cases(scores, outcomes, weights)
   proof outcomes_share_the_weight(outcomes, weights, weights.size)
   var positives = select_cases(scores, outcomes, weights, true)
   var negatives = select_cases(scores, outcomes, weights, false)
@@ -65,33 +65,6 @@ pub fn Sweep.weighted(scores: [F64], outcomes: [Bool], weights: [Int], kind: Wei
     positives: proof_only(written_out(given_positives)),
     negatives: proof_only(written_out(given_negatives)),
   }
-}
-
-fn check_weighted_cases(scores: [F64], outcomes: [Bool], weights: [Int]) fails Problem {
-  claim succeeds == can_be_weighed(scores, outcomes, weights)
-  claim if fails problem {
-    is_first_weighted_problem(problem, scores, outcomes, weights, :repeats)
-  }
-
-  claim if fails problem { problem is not :too_few_cases(_, _) }
-
-  if scores.size != outcomes.size { fail :sizes_differ(scores.size, outcomes.size) }
-  if weights.size != scores.size { fail :weight_count_differs(weights.size, scores.size) }
-  if scores.find_where(score => score.is_nan()) is some(index) { fail :score_is_nan(index) }
-  if weights.find_where(weight => weight < 0) is some(index) { fail :weight_is_negative(index) }
-
-  var positives = 0, negatives = 0
-  for index, weight in weights {
-    invariant positives == weight_with(outcomes, weights[..index], true)
-    invariant negatives == weight_with(outcomes, weights[..index], false)
-    invariant positives + negatives == weights[..index].sum() <= max_total_weight
-
-    if weight > max_total_weight - positives - negatives { fail :total_weight_too_large }
-    if outcomes[index] { positives += weight } else { negatives += weight }
-  }
-
-  if positives == 0 { fail :no_positives }
-  if negatives == 0 { fail :no_negatives }
 }
 
 // A case that counts for something.

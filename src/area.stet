@@ -32,6 +32,7 @@ pub fn Sweep.area(self) -> Area {
   claim result.tied_pairs == @positives.sum(p => @negatives.count(n => p == n))
   claim result.pairs == @positives.size * @negatives.size
 
+  totals = @totals()
   var ordered_pairs: i128 = 0, tied_pairs: i128 = 0
   for at in 1..@rows.size {
     invariant ordered_pairs == ordered_so_far(@rows[at - 1].cutoff, @positives, @negatives)
@@ -45,7 +46,6 @@ pub fn Sweep.area(self) -> Area {
     tied_pairs += i128(tie.positives) * tie.negatives
   }
 
-  totals = @totals()
   pairs = i128(totals.positives) * totals.negatives
 
   // The last row flags every positive case, so the loop's bound is now all the pairs.

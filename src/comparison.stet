@@ -233,8 +233,9 @@ fn Scorer.new(
 
 // Returns the spread of one outcome's leads. A case's lead is its placement by the first scorer
 // minus its placement by the second. That gives var(a) + var(b) - 2 cov(a, b), without the digits
-// that this subtraction would lose for two scorers that are nearly alike.
-fn spread_of_leads(
+// that this subtraction would lose for two scorers that are nearly alike. It's inline so that
+// `compare` doesn't pay for weights.
+inline fn spread_of_leads(
   first: [Placement],
   second: [Placement],
   total: Halves,
@@ -256,7 +257,12 @@ fn spread_of_leads(
   for i in 0..first.size {
     invariant identical(spread.squares, sum_of(squares[..i]))
 
-    spread.add(first[i] - second[i], if weights is some(given) { given[i] } else { 1 })
+    times = if weights is some(given) { times_counted(given[i], kind) } else { 1.0 }
+
+    // Without this step, the search for the invariant's proof is slow and easily lost.
+    spec distance = float_of((first[i] - second[i]) * spread.weight - total)
+    prove identical(squares[i], times * distance * distance)
+    spread.add(first[i] - second[i], times)
   }
 
   spread

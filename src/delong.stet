@@ -66,8 +66,8 @@ fn Sweep.error_from_rows(self, halves: Halves) -> F64 {
 
     proof square_from_counts(@rows[at - 1], @rows[at], @positives, @negatives)
     tie = @tie_at(at)
-    positives.add(@placement_at(at, true), tie.positives)
-    negatives.add(@placement_at(at, false), tie.negatives)
+    positives.add(@placement_at(at, true), F64(tie.positives))
+    negatives.add(@placement_at(at, false), F64(tie.negatives))
   }
 
   standard_error(positives, negatives)

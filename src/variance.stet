@@ -30,24 +30,27 @@ fn Spread.sampled(placements: [Int], cases: [WeightedCase], total: Halves) -> Sp
   for i, case in cases {
     invariant identical(spread.squares, sum_of(squares[..i]))
 
-    spread.add(placements[i], case.weight)
+    spread.add(placements[i], times_counted(case.weight, :sampling))
   }
 
   spread
 }
 
-fn Spread.add(edit self, value: Int, weight: Int) {
+// Adds a value's squared distance from the mean, which counts this many times.
+fn Spread.add(edit self, value: Int, times: F64) {
   // Scaling by the whole weight keeps the subtraction in whole numbers. So no digits cancel, and
   // values that are all the same have a spread of exactly 0.
   deviation = F64(i128(value) * @weight - @total)
+  @squares.add(times * deviation * deviation)
+}
 
-  // Repeats vary independently. A sampled case moves its whole weight at once, so it's squared.
-  times = match @kind {
+// Returns how many times a case of this weight counts in a spread. Repeats vary independently. A
+// sampled case moves its whole weight at once, so that's squared.
+fn times_counted(weight: Int, kind: WeightKind) -> F64 {
+  match kind {
     :repeats => F64(weight)
     :sampling => F64(weight) * F64(weight)
   }
-
-  @squares.add(times * deviation * deviation)
 }
 
 // Returns the variance of `total`. For repeats, that's `weight` times the values' sample variance.

@@ -1,12 +1,13 @@
 import cutoffs { Area, Sweep }
 import json { Json }
 import random
-import ./model { Cases, Level, ct_ratings, six_cases }
+import ./examples { ct_ratings, six }
+import ./model { Cases, Level }
 
 fn area_of(cases: Cases) -> Area { Sweep.new(cases.scores, cases.outcomes).area() }
 
 test "a tie counts as half" {
-  area = area_of(six_cases())
+  area = area_of(six)
   expect area == Area { ordered_pairs: 5, tied_pairs: 1, pairs: 9 }
   expect area.value() == 11.0 / 18.0
 }

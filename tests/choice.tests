@@ -1,12 +1,11 @@
 import cutoffs { Choice, Cost, Costs, Counts, Cutoff, Limits, Rate, Sweep, no_limit }
-import ./model { Cases, Level, six_cases }
+import ./examples { dear_misses, six }
+import ./model { Cases, Level }
 
 fn chosen(costs: Costs, limits: Limits = Limits {}) -> Cutoff? {
-  cases = six_cases()
-  Sweep.new(cases.scores, cases.outcomes).cheapest(costs, limits)?.cutoff
+  Sweep.new(six.scores, six.outcomes).cheapest(costs, limits)?.cutoff
 }
 
-const dear_misses = Costs { miss: 10, false_alarm: 1 }
 const dear_alarms = Costs { miss: 1, false_alarm: 10 }
 
 test "the dearer mistake is the one that's avoided" {
@@ -78,8 +77,7 @@ test "equal costs go to the fewest mistakes, and then to the fewest flagged" {
 
 test "the largest costs are told apart by a difference of 1" {
   most = Int.max_value()
-  cases = six_cases()
-  sweep = Sweep.new(cases.scores, cases.outcomes)
+  sweep = Sweep.new(six.scores, six.outcomes)
   choice = sweep.cheapest(Costs { miss: most, false_alarm: most - 1 })
   expect choice?.cutoff == :at_least(0.3) and choice?.cost == 2 * i128(most - 1)
 }

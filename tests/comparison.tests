@@ -1,6 +1,7 @@
 import cutoffs { Confidence, Estimate, Sweep, compare }
 import random
-import ./model { Cases, Level, covariance, ct_ratings }
+import ./examples { ct_ratings }
+import ./model { Cases, Level, covariance }
 
 // These answers were worked out in Python, with exact fractions and the paper's covariance matrix.
 test "two scorers on different scales" {

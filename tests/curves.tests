@@ -1,6 +1,7 @@
 import cutoffs { Counts, Sweep }
 import json { Json }
-import ./model { Cases, Level, six_cases }
+import ./examples { six }
+import ./model { Cases, Level }
 
 test "each rate divides the right two counts" {
   counts = Counts { hits: 3, misses: 1, false_alarms: 2, correct_rejections: 8 }
@@ -24,19 +25,17 @@ test "counts that a caller reads back are refused unless they have a case of eac
 }
 
 test "the ROC curve crosses a tie in one diagonal step" {
-  cases = six_cases()
-  curve = Sweep.new(cases.scores, cases.outcomes).roc_curve()
+  curve = Sweep.new(six.scores, six.outcomes).roc_curve()
   expect curve.map(point => (point.false_alarm_rate * 3.0, point.recall * 3.0))
     == [(0.0, 0.0), (0.0, 1.0), (1.0, 1.0), (2.0, 2.0), (2.0, 3.0), (3.0, 3.0)]
-  expect curve.map(point => point.cutoff) == cases.cutoffs()
+  expect curve.map(point => point.cutoff) == six.cutoffs()
 }
 
 test "the precision-recall curve starts at the highest score" {
-  cases = six_cases()
-  curve = Sweep.new(cases.scores, cases.outcomes).precision_recall_curve()
+  curve = Sweep.new(six.scores, six.outcomes).precision_recall_curve()
   expect curve.map(point => (point.recall * 3.0, point.precision))
     == [(1.0, 1.0), (1.0, 0.5), (2.0, 0.5), (3.0, 0.6), (3.0, 0.5)]
-  expect curve.map(point => point.cutoff) == cases.cutoffs()[1..]
+  expect curve.map(point => point.cutoff) == six.cutoffs()[1..]
 }
 
 test "average precision is 1 for a perfect scorer, and the share of positives for a constant one" {

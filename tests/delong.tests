@@ -1,5 +1,6 @@
 import cutoffs { Confidence, Estimate, Sweep }
-import ./model { Cases, Level, covariance, ct_ratings, six_cases }
+import ./examples { ct_ratings, six }
+import ./model { Cases, Level, covariance }
 
 fn estimate(cases: Cases, confidence: Confidence = 0.95) -> Estimate {
   Sweep.new(cases.scores, cases.outcomes).estimate_area(confidence)
@@ -40,7 +41,7 @@ test "the confidence is 0.95 unless it's given" {
 }
 
 test "the interval stops at 0 and 1" {
-  area = estimate(six_cases(), 0.99)
+  area = estimate(six, 0.99)
   expect area.low == 0.0 and area.high == 1.0
 }
 

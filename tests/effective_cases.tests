@@ -1,8 +1,6 @@
 import cutoffs { Sweep, WeightKind }
-import ./model { Cases, Heavy, Level, SmallWeight, six_outcomes }
-
-const scores: List<F64> = [0.913, 0.826, 0.647, 0.647, 0.358, 0.104]
-const trillion = 1_000_000_000_000
+import ./examples { fine_scores, six, trillion }
+import ./model { Cases, Heavy, Level, SmallWeight }
 
 fn worth(sweep: Sweep) -> (F64, F64) {
   cases = sweep.effective_cases()
@@ -18,9 +16,9 @@ fn sweep_of(positives: [Int], negatives: [Int], kind: WeightKind = :sampling) ->
 
 test "an outcome is worth the cases that were seen, if they weigh the same" {
   weights = [1, 20, 1, 20, 1, 20]
-  expect worth(Sweep.new(scores, six_outcomes)) == (3.0, 3.0)
-  expect worth(Sweep.weighted(scores, six_outcomes, weights, :sampling)) == (3.0, 3.0)
-  expect worth(Sweep.weighted(scores, six_outcomes, weights, :repeats)) == (3.0, 60.0)
+  expect worth(Sweep.new(fine_scores, six.outcomes)) == (3.0, 3.0)
+  expect worth(Sweep.weighted(fine_scores, six.outcomes, weights, :sampling)) == (3.0, 3.0)
+  expect worth(Sweep.weighted(fine_scores, six.outcomes, weights, :repeats)) == (3.0, 60.0)
 }
 
 test "one heavy case makes its outcome worth about one, and the estimate doesn't go by that" {

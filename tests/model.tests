@@ -22,14 +22,6 @@ pub fn Cases.of(positive: Level, negative: Level, others: [(Level, Bool)]) -> Ca
   Cases { scores: all.map(case => case.0.score), outcomes: all.map(case => case.1) }
 }
 
-// Six cases, with a tie between a positive and a negative at 0.6.
-pub fn six_cases() -> Cases {
-  Cases {
-    scores: [0.6, 0.9, 0.1, 0.6, 0.8, 0.3],
-    outcomes: [true, true, false, false, false, true],
-  }
-}
-
 pub fn Cases.counts_at(self, cutoff: Cutoff) -> Counts {
   var hits = 0, misses = 0, false_alarms = 0, correct_rejections = 0
   for index, score in @scores {
@@ -64,23 +56,6 @@ pub fn Cases.scores_with(self, outcome: Bool) -> List<F64> {
 
   selected
 }
-
-// The ratings of 109 CT images, from 1 to 5, in table I of Hanley and McNeil (Radiology, 1982).
-pub fn ct_ratings() -> Cases {
-  var cases = Cases { scores: [], outcomes: [] }
-  for (outcome, tally) in [(false, [33, 6, 6, 11, 2]), (true, [3, 2, 2, 11, 33])] {
-    for index, count in tally {
-      cases.scores.grow_by(count, F64(index + 1))
-      cases.outcomes.grow_by(count, outcome)
-    }
-  }
-
-  cases
-}
-
-// The cases of `six_cases`, from the highest score down.
-pub const six_scores: List<F64> = [0.9, 0.8, 0.6, 0.6, 0.3, 0.1]
-pub const six_outcomes: List<Bool> = [true, false, true, false, true, false]
 
 pub type SmallWeight = Int where 0 <= it <= 5
 

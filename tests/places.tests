@@ -1,9 +1,7 @@
 import cutoffs { Choice, Costs, Counts, Cutoff, Limits, Places, Sweep, WeightKind, no_limit }
 import random
-import ./model { Cases, Level, SmallWeight, drop_digits, reads_back, six_outcomes }
-
-const dear_misses = Costs { miss: 10, false_alarm: 1 }
-const scores: List<F64> = [0.913, 0.826, 0.647, 0.647, 0.358, 0.104]
+import ./examples { dear_misses, fine_scores, six }
+import ./model { Cases, Level, SmallWeight, drop_digits, reads_back }
 
 fn choice(cutoff: Cutoff, counts: [Int; 4], cost: Int) -> Choice {
   [hits, misses, false_alarms, correct_rejections] = counts
@@ -16,14 +14,14 @@ fn chosen_for(score: F64, places: Places) -> Choice? {
 }
 
 test "the cutoff has no more places than were asked for" {
-  sweep = Sweep.new(scores, six_outcomes)
+  sweep = Sweep.new(fine_scores, six.outcomes)
   (places, cutoff) = each((2, 0.35), (1, 0.3), (3, 0.358), (9, 0.358))
   expect sweep.cheapest(dear_misses, places: places) == choice(:at_least(cutoff), [3, 0, 2, 1], 2)
   expect sweep.cheapest(dear_misses) == choice(:at_least(0.358), [3, 0, 2, 1], 2)
 }
 
 test "places work along with the limits" {
-  sweep = Sweep.new(scores, six_outcomes)
+  sweep = Sweep.new(fine_scores, six.outcomes)
   expect sweep.cheapest(dear_misses, Limits { max_flagged: 4 }, places: 2)
     == choice(:at_least(0.64), [2, 1, 2, 1], 12)
   expect sweep.cheapest(dear_misses, Limits { max_flagged: 4, min_recall: 1.0 }, places: 2) is none
@@ -32,7 +30,7 @@ test "places work along with the limits" {
 }
 
 test "numbers that pass their checks are limits, and leaving them out is none" {
-  sweep = Sweep.new(scores, six_outcomes)
+  sweep = Sweep.new(fine_scores, six.outcomes)
   zero = Size.of(0) else panic("0 is in range")
   four = Size.of(4) else panic("4 is in range")
   two = Places.of(2) else panic("2 is in range")
@@ -49,7 +47,7 @@ test "numbers that pass their checks are limits, and leaving them out is none" {
 }
 
 test "places work with either kind of weight" {
-  sweep = Sweep.weighted(scores, six_outcomes, [1, 20, 1, 20, 1, 20], each(WeightKind.all))
+  sweep = Sweep.weighted(fine_scores, six.outcomes, [1, 20, 1, 20, 1, 20], each(WeightKind.all))
   expect sweep.cheapest(dear_misses, places: 2) == choice(:at_least(0.91), [1, 2, 0, 60], 20)
 }
 
@@ -117,7 +115,7 @@ test "a precision that so few places can't reach flags nothing, unless recall ha
 }
 
 test "places, weights and the limits on rates work together" {
-  sweep = Sweep.weighted(scores, six_outcomes, [2, 3, 1, 4, 3, 5], each(WeightKind.all))
+  sweep = Sweep.weighted(fine_scores, six.outcomes, [2, 3, 1, 4, 3, 5], each(WeightKind.all))
   expect sweep.cheapest(dear_misses, Limits { min_precision: 0.45 }, places: 1)
     == choice(:at_least(0.3), [6, 0, 7, 5], 7)
 

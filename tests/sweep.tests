@@ -1,5 +1,6 @@
 import cutoffs { Cutoff, Problem, Row, Sweep }
-import ./model { Cases, Level, six_cases }
+import ./examples { six }
+import ./model { Cases, Level }
 
 fn summary(row: Row) -> (Cutoff, Int, Int) {
   (row.cutoff, row.counts.hits, row.counts.false_alarms)
@@ -11,8 +12,7 @@ fn expect_true_rows(cases: Cases) {
 }
 
 test "there's a row for flagging nothing, and one for each distinct score" {
-  cases = six_cases()
-  expect Sweep.new(cases.scores, cases.outcomes).rows.map(summary) == [
+  expect Sweep.new(six.scores, six.outcomes).rows.map(summary) == [
     (:above_all, 0, 0),
     (:at_least(0.9), 1, 0),
     (:at_least(0.8), 1, 1),
@@ -20,6 +20,12 @@ test "there's a row for flagging nothing, and one for each distinct score" {
     (:at_least(0.3), 3, 2),
     (:at_least(0.1), 3, 3),
   ]
+}
+
+test "the order of the cases doesn't change the rows" {
+  order = [2, 0, 5, 3, 1, 4]
+  shuffled = Sweep.new(order.map(i => six.scores[i]), order.map(i => six.outcomes[i]))
+  expect shuffled.rows == Sweep.new(six.scores, six.outcomes).rows
 }
 
 test "the two zeros are one score" {

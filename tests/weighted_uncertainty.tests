@@ -1,14 +1,13 @@
 import cutoffs { Comparison, Estimate, Sweep, WeightKind, compare, compare_weighted }
-import ./model { Cases, Heavy, Level, SmallWeight, sampling_variance, six_outcomes, six_scores }
-
-const trillion = 1_000_000_000_000
+import ./examples { six, trillion }
+import ./model { Cases, Heavy, Level, SmallWeight, sampling_variance }
 
 fn estimate(scores: [F64], outcomes: [Bool], weights: [Int], kind: WeightKind) -> Estimate {
   Sweep.weighted(scores, outcomes, weights, kind).estimate_area()
 }
 
 fn error_of_six(weights: [Int], kind: WeightKind) -> Text {
-  estimate(six_scores, six_outcomes, weights, kind).standard_error.to_fixed(6)
+  estimate(six.scores, six.outcomes, weights, kind).standard_error.to_fixed(6)
 }
 
 test "sampling weights leave more uncertainty than repeats" {
@@ -93,7 +92,7 @@ test "repeats have the estimate of the cases written out" (all: List<(Level, Boo
 const rival: List<F64> = [5.0, 1.0, 4.0, 3.0, 2.0, 0.0]
 
 fn compare_six(weights: [Int], kind: WeightKind) -> Comparison {
-  compare_weighted(six_scores, rival, six_outcomes, weights, kind)
+  compare_weighted(six.scores, rival, six.outcomes, weights, kind)
 }
 
 fn Trial.compare(self, kind: WeightKind) -> Comparison {
@@ -102,7 +101,7 @@ fn Trial.compare(self, kind: WeightKind) -> Comparison {
 
 test "thinning one outcome evenly leaves the p-value as it is without weights" {
   weights = [1, 20, 1, 20, 1, 20]
-  expect compare(six_scores, rival, six_outcomes).p_value?.to_fixed(6) == "0.263552"
+  expect compare(six.scores, rival, six.outcomes).p_value?.to_fixed(6) == "0.263552"
   expect compare_six(weights, :sampling).p_value?.to_fixed(6) == "0.263552"
   expect compare_six(weights, :repeats).p_value?.to_fixed(6) == "0.066802"
 }
@@ -128,7 +127,7 @@ test "a weighted comparison's intervals are at 0.95 unless a confidence is given
 
   weights = [2, 3, 1, 4, 3, 5]
   comparison = compare_six(weights, kind)
-  expect comparison == compare_weighted(six_scores, rival, six_outcomes, weights, kind, 0.95)
+  expect comparison == compare_weighted(six.scores, rival, six.outcomes, weights, kind, 0.95)
 
   difference = comparison.difference
   expect difference.value.to_fixed(6) == "-0.194444"
@@ -149,18 +148,18 @@ test "a weighted comparison checks the weights, and the first scorer before the 
   expect compare_six([0, 1, 0, 1, 0, 1], kind) fails :no_positives
   expect compare_six([5, 7, 0, 0, 0, 0], :sampling) fails :too_few_cases(1, 1)
   expect compare_six([5, 7, 0, 0, 0, 0], :repeats).z == 0.0
-  expect compare_weighted(rival, rival[..5], six_outcomes, [1; 6], kind) fails :sizes_differ(5, 6)
+  expect compare_weighted(rival, rival[..5], six.outcomes, [1; 6], kind) fails :sizes_differ(5, 6)
   expect compare_weighted(
     rival,
     with_nan,
-    six_outcomes,
+    six.outcomes,
     [1, 0, 1, 1, 1, 1],
     kind,
   ) fails :score_is_nan(1)
 
   negative = [1, 1, -1, 1, 1, 1]
-  expect compare_weighted(with_nan, rival, six_outcomes, negative, kind) fails :score_is_nan(1)
-  expect compare_weighted(rival, with_nan, six_outcomes, negative, kind) fails :weight_is_negative(
+  expect compare_weighted(with_nan, rival, six.outcomes, negative, kind) fails :score_is_nan(1)
+  expect compare_weighted(rival, with_nan, six.outcomes, negative, kind) fails :weight_is_negative(
     2
   )
 }

@@ -1,11 +1,9 @@
 import cutoffs { Area, Costs, Counts, Cutoff, Limits, Problem, Sweep, WeightKind, no_limit }
-import ./model { Cases, Level, SmallWeight, ct_ratings, six_outcomes, six_scores }
-
-const dear_misses = Costs { miss: 10, false_alarm: 1 }
-const trillion = 1_000_000_000_000
+import ./examples { ct_ratings, dear_misses, six, trillion }
+import ./model { Cases, Level, SmallWeight }
 
 fn sweep_six(weights: [Int], kind: WeightKind) -> Sweep {
-  Sweep.weighted(six_scores, six_outcomes, weights, kind)
+  Sweep.weighted(six.scores, six.outcomes, weights, kind)
 }
 
 fn four(counts: Counts) -> [Int; 4] {
@@ -17,7 +15,7 @@ fn chosen(sweep: Sweep, limits: Limits = Limits {}) -> (Cutoff, i128)? {
 }
 
 test "weighing a thinned sample moves the cheapest cutoff" {
-  expect chosen(Sweep.new(six_scores, six_outcomes)) == (:at_least(0.3), 2)
+  expect chosen(Sweep.new(six.scores, six.outcomes)) == (:at_least(0.3), 2)
 
   sweep = sweep_six([1, 20, 1, 20, 1, 20], each(WeightKind.all))
   expect chosen(sweep) == (:at_least(0.9), 20)
@@ -59,7 +57,7 @@ test "a case of weight 0 gives no cutoff, but still mustn't be NaN" {
   expect sweep.area().value() == 0.875 and chosen(sweep) == (:at_least(0.6), 1)
 
   with_nan = [0.9, F64.nan(), 0.6, 0.6, 0.3, 0.1]
-  expect Sweep.weighted(with_nan, six_outcomes, weights, kind) fails :score_is_nan(1)
+  expect Sweep.weighted(with_nan, six.outcomes, weights, kind) fails :score_is_nan(1)
 }
 
 test "Hanley and McNeil's ratings can be given as their tallies" {

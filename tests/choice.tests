@@ -1,6 +1,6 @@
-import cutoffs { Choice, Cost, Costs, Counts, Cutoff, Limits, Rate, Sweep, no_limit }
+import cutoffs { Cost, Costs, Counts, Cutoff, Limits, Rate, Sweep, no_limit }
 import ./examples { dear_misses, six }
-import ./model { Cases, Level }
+import ./model { Cases, Level, Tenths, WholeLimits }
 
 fn chosen(costs: Costs, limits: Limits = Limits {}) -> Cutoff? {
   Sweep.new(six.scores, six.outcomes).cheapest(costs, limits)?.cutoff
@@ -39,10 +39,17 @@ test "the default limits permit the worst rates and the most flagged" {
   expect Limits {}.permits(Counts { hits, misses: most, false_alarms: most, correct_rejections: 0 })
 }
 
+data BadBudget {}
+
+// As README.md advises, this only passes `no_limit` if there's no budget, and never for a bad one.
+fn chosen_within(budget: Int?) -> Cutoff? {
+  max_flagged = if budget is some(n) { Size.of(n) else fail BadBudget {} } else { no_limit }
+  chosen(dear_misses, Limits { max_flagged })
+}
+
 test "a limit that's only sometimes there is `no_limit` when it isn't" {
-  (budget, cutoff) = each((Size.of(4), 0.6), (none, 0.3))
-  max_flagged = budget else no_limit
-  expect chosen(dear_misses, Limits { max_flagged }) == :at_least(cutoff)
+  expect chosen_within(4) == :at_least(0.6) and chosen_within(none) == :at_least(0.3)
+  expect chosen_within(-1) fails BadBudget {}
 }
 
 test "a tie isn't split to fill the room that's left" {
@@ -85,7 +92,6 @@ test "the largest costs are told apart by a difference of 1" {
 expect Cost.of(-1) is none and Rate.of(95.0) is none and Rate.of(F64.nan()) is none
 expect Rate.of(-1e-300) is none and Rate.of(1.0 + F64.epsilon()) is none
 
-type Tenths = Int where 0 <= it <= 10
 type Small = Int where 0 <= it <= 4
 
 test "the choice is what trying every cutoff in whole numbers gives" (
@@ -100,25 +106,8 @@ test "the choice is what trying every cutoff in whole numbers gives" (
   max_flagged: u8?,
 ) {
   cases = Cases.of(positive, negative, others)
-  var permitted = List<Choice>()
-  for cutoff in cases.cutoffs() {
-    counts = cases.counts_at(cutoff)
-    Counts { hits, misses, false_alarms, correct_rejections } = counts
-    if 10 * hits < recall * (hits + misses) { continue }
-    if 10 * hits < precision * (hits + false_alarms) { continue }
-    if 10 * correct_rejections < specificity * (false_alarms + correct_rejections) { continue }
-    if max_flagged is some(most) and hits + false_alarms > most { continue }
-    permitted.push(Choice { cutoff, counts, cost: miss * misses + false_alarm * false_alarms })
-  }
-
-  permitted.sort_by(choice => (choice.cost, choice.counts.misses + choice.counts.false_alarms))
-  limits = Limits {
-    min_recall: F64(recall) / 10.0,
-    min_precision: F64(precision) / 10.0,
-    max_false_alarm_rate: F64(10 - specificity) / 10.0,
-    max_flagged: max_flagged.map(Int) else no_limit,
-  }
-
-  sweep = Sweep.new(cases.scores, cases.outcomes)
-  expect sweep.cheapest(Costs { miss, false_alarm }, limits) == permitted.first()
+  costs = Costs { miss, false_alarm }
+  limits = WholeLimits { recall, precision, specificity, max_flagged }
+  expect Sweep.new(cases.scores, cases.outcomes).cheapest(costs, limits.as_limits())
+    == cases.cheapest(cases.cutoffs(), costs, limits)
 }

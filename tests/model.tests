@@ -1,6 +1,6 @@
 // Cases for the tests, and slow, obvious answers that call none of the package's code.
 
-import cutoffs { Counts, Cutoff }
+import cutoffs { Choice, Costs, Counts, Cutoff, Limits, no_limit }
 
 // There are few of these so that generated cases often tie, and most are awkward.
 pub table Level | score: F64 {
@@ -46,6 +46,48 @@ pub fn Cases.cutoffs(self) -> List<Cutoff> {
 
   distinct.sort_with((a, b) => a > b)
   [Cutoff.above_all] + distinct.map(score => Cutoff.at_least(score))
+}
+
+pub type Tenths = Int where 0 <= it <= 10
+
+// Limits that the model can test in whole numbers. The first three are floors.
+pub data WholeLimits {
+  recall: Tenths = 0,
+  precision: Tenths = 0,
+  specificity: Tenths = 0,
+  max_flagged: u8? = none,
+}
+
+// The same limits, as the package takes them.
+pub fn WholeLimits.as_limits(self) -> Limits {
+  Limits {
+    min_recall: F64(@recall) / 10.0,
+    min_precision: F64(@precision) / 10.0,
+    max_false_alarm_rate: F64(10 - @specificity) / 10.0,
+    max_flagged: if @max_flagged is some(most) { Int(most) } else { no_limit },
+  }
+}
+
+// Tries each of these cutoffs. Equal costs go to the fewest mistakes, and then to the one that's
+// listed first.
+pub fn Cases.cheapest(self, candidates: [Cutoff], costs: Costs, limits: WholeLimits) -> Choice? {
+  var permitted = List<Choice>()
+  for cutoff in candidates {
+    counts = @counts_at(cutoff)
+    Counts { hits, misses, false_alarms, correct_rejections } = counts
+    if 10 * hits < limits.recall * (hits + misses) { continue }
+    if 10 * hits < limits.precision * (hits + false_alarms) { continue }
+    if 10 * correct_rejections < limits.specificity * (false_alarms + correct_rejections) {
+      continue
+    }
+
+    if limits.max_flagged is some(most) and hits + false_alarms > most { continue }
+    cost = costs.miss * misses + costs.false_alarm * false_alarms
+    permitted.push(Choice { cutoff, counts, cost })
+  }
+
+  permitted.sort_by(choice => (choice.cost, choice.counts.misses + choice.counts.false_alarms))
+  permitted.first()
 }
 
 pub fn Cases.scores_with(self, outcome: Bool) -> List<F64> {

@@ -1,7 +1,7 @@
 import cutoffs { Choice, Costs, Counts, Cutoff, Limits, Places, Sweep, WeightKind, no_limit }
 import random
 import ./examples { dear_misses, fine_scores, six }
-import ./model { Cases, Level, SmallWeight, drop_digits, reads_back }
+import ./model { Cases, Level, SmallWeight, Tenths, WholeLimits, drop_digits, reads_back }
 
 fn choice(cutoff: Cutoff, counts: [Int; 4], cost: Int) -> Choice {
   [hits, misses, false_alarms, correct_rejections] = counts
@@ -175,7 +175,6 @@ test "so are those where floats get coarser than the decimals, and at the ends o
 }
 
 type Hundredths = Int where -30 <= it <= 30
-type Tenths = Int where 0 <= it <= 10
 type FewPlaces = Int where 0 <= it <= 2
 
 test "the choice is what trying every decimal from the top down gives" (
@@ -198,26 +197,14 @@ test "the choice is what trying every decimal from the top down gives" (
   weights = all.map(case => Int(case.2))
   cases = given.written_out(weights)
   decimals = List.filled_by(61, i => Cutoff.at_least(F64.from_decimal(30 - i, -places)))
-  var permitted = List<Choice>()
-  for cutoff in [Cutoff.above_all] + decimals {
-    counts = cases.counts_at(cutoff)
-    Counts { hits, misses, false_alarms, .. } = counts
-    if 10 * hits < recall * (hits + misses) { continue }
-    if max_flagged is some(most) and hits + false_alarms > most { continue }
-    permitted.push(Choice { cutoff, counts, cost: miss * misses + false_alarm * false_alarms })
-  }
-
-  permitted.sort_by(choice => (choice.cost, choice.counts.misses + choice.counts.false_alarms))
   costs = Costs { miss, false_alarm }
-  limits = Limits {
-    min_recall: F64(recall) / 10.0,
-    max_flagged: max_flagged.map(Int) else no_limit,
-  }
+  whole_limits = WholeLimits { recall, max_flagged }
+  expected = cases.cheapest([Cutoff.above_all] + decimals, costs, whole_limits)
 
+  limits = whole_limits.as_limits()
   weighted = Sweep.weighted(given.scores, given.outcomes, weights, kind)
-  expect weighted.cheapest(costs, limits, places) == permitted.first()
-  expect Sweep.new(cases.scores, cases.outcomes).cheapest(costs, limits, places)
-    == permitted.first()
+  expect weighted.cheapest(costs, limits, places) == expected
+  expect Sweep.new(cases.scores, cases.outcomes).cheapest(costs, limits, places) == expected
 }
 
 test "awkward scores give a cutoff that reads back, and the usual one if they all do" (

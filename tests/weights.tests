@@ -1,6 +1,6 @@
-import cutoffs { Area, Costs, Counts, Cutoff, Limits, Problem, Sweep, WeightKind, no_limit }
+import cutoffs { Area, Costs, Counts, Cutoff, Limits, Problem, Sweep, WeightKind }
 import ./examples { ct_ratings, dear_misses, six, trillion }
-import ./model { Cases, Level, SmallWeight }
+import ./model { Cases, Level, SmallWeight, WholeLimits }
 
 fn sweep_six(weights: [Int], kind: WeightKind) -> Sweep {
   Sweep.weighted(six.scores, six.outcomes, weights, kind)
@@ -105,7 +105,7 @@ test "a sweep's answers are those of the cases written out" (
   expect sweep.average_precision() == expected.average_precision()
 
   costs = Costs { miss, false_alarm }
-  limits = Limits { max_flagged: max_flagged.map(Int) else no_limit }
+  limits = WholeLimits { max_flagged }.as_limits()
   expect sweep.cheapest(costs, limits) == expected.cheapest(costs, limits)
 }
 

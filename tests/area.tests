@@ -1,8 +1,9 @@
 import cutoffs { Area, Sweep }
 import json { Json }
 import random
+import ./drawn { BothOutcomes }
 import ./examples { ct_ratings, six }
-import ./model { Cases, Level }
+import ./model { Cases }
 
 fn area_of(cases: Cases) -> Area { Sweep.new(cases.scores, cases.outcomes).area() }
 
@@ -87,11 +88,9 @@ test "past 2^52 pairs, the value is within a few units in the last place" {
 }
 
 test "the area is what trying every pair gives, and is the area under the curve" (
-  positive: Level,
-  negative: Level,
-  others: List<(Level, Bool)>,
+  draw: BothOutcomes,
 ) {
-  cases = Cases.of(positive, negative, others)
+  cases = draw.cases()
   var ordered_pairs = 0, tied_pairs = 0, pairs = 0
   for p in cases.scores_with(true) {
     for n in cases.scores_with(false) {

@@ -1,6 +1,7 @@
 import cutoffs { Cost, Costs, Counts, Cutoff, Limits, Rate, Sweep, no_limit }
+import ./drawn { BothOutcomes }
 import ./examples { dear_misses, six }
-import ./model { Cases, Level, Tenths, WholeLimits }
+import ./model { Tenths, WholeLimits }
 
 fn chosen(costs: Costs, limits: Limits = Limits {}) -> Cutoff? {
   Sweep.new(six.scores, six.outcomes).cheapest(costs, limits)?.cutoff
@@ -95,9 +96,7 @@ expect Rate.of(-1e-300) is none and Rate.of(1.0 + F64.epsilon()) is none
 type Small = Int where 0 <= it <= 4
 
 test "the choice is what trying every cutoff in whole numbers gives" (
-  positive: Level,
-  negative: Level,
-  others: List<(Level, Bool)>,
+  draw: BothOutcomes,
   miss: Small,
   false_alarm: Small,
   recall: Tenths,
@@ -105,7 +104,7 @@ test "the choice is what trying every cutoff in whole numbers gives" (
   specificity: Tenths,
   max_flagged: u8?,
 ) {
-  cases = Cases.of(positive, negative, others)
+  cases = draw.cases()
   costs = Costs { miss, false_alarm }
   limits = WholeLimits { recall, precision, specificity, max_flagged }
   expect Sweep.new(cases.scores, cases.outcomes).cheapest(costs, limits.as_limits())

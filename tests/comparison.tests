@@ -1,7 +1,8 @@
 import cutoffs { Confidence, Estimate, Sweep, compare }
 import random
+import ./drawn { AnyFloat, Level, TwoScorers }
 import ./examples { ct_ratings }
-import ./model { Cases, Level, covariance }
+import ./model { Cases, covariance }
 
 // These answers were worked out in Python, with exact fractions and the paper's covariance matrix.
 test "two scorers on different scales" {
@@ -77,13 +78,10 @@ test "when both scorers have a problem, it's the first one's that's reported" {
 }
 
 test "a comparison is what the paper's formulas give, whichever scorer is first" (
-  four: [(Level, Level); 4],
-  others: List<(Level, Level, Bool)>,
+  draw: TwoScorers<Level>,
 ) {
-  all = others + List.filled_by(4, i => (four[i].0, four[i].1, i % 2 == 0))
-  outcomes = all.map(case => case.2)
-  a = Cases { scores: all.map(case => case.0.score), outcomes }
-  b = Cases { scores: all.map(case => case.1.score), outcomes }
+  (a, b) = draw.cases()
+  outcomes = a.outcomes
   comparison = compare(a.scores, b.scores, outcomes, 0.9)
   expect comparison.first == Sweep.new(a.scores, outcomes).estimate_area(0.9)
   expect comparison.second == Sweep.new(b.scores, outcomes).estimate_area(0.9)
@@ -107,14 +105,10 @@ fn is_sound(estimate: Estimate, lowest: F64) -> Bool {
 }
 
 test "no floats and no confidence give a NaN, or an interval that misses its own estimate" (
-  four: [(F64, F64); 4],
-  others: List<(F64, F64, Bool)>,
+  draw: TwoScorers<AnyFloat>,
   confidence: Confidence,
 ) {
-  all = others + List.filled_by(4, i => (four[i].0, four[i].1, i % 2 == 0))
-  first = all.map(case => case.0)
-  second = all.map(case => case.1)
-  outcomes = all.map(case => case.2)
+  (Cases { scores: first, outcomes }, Cases { scores: second, .. }) = draw.cases()
   if (first + second).any(score => score.is_nan()) {
     expect compare(first, second, outcomes, confidence) fails :score_is_nan(_)
     return

@@ -1,7 +1,7 @@
 import cutoffs { Counts, Sweep }
 import json { Json }
+import ./drawn { BothOutcomes }
 import ./examples { six }
-import ./model { Cases, Level }
 
 test "each rate divides the right two counts" {
   counts = Counts { hits: 3, misses: 1, false_alarms: 2, correct_rejections: 8 }
@@ -52,11 +52,9 @@ test "average precision keeps a rare positive's tiny precision, and counts all o
 }
 
 test "average precision is the mean of the precision at each positive case's score" (
-  positive: Level,
-  negative: Level,
-  others: List<(Level, Bool)>,
+  draw: BothOutcomes,
 ) {
-  cases = Cases.of(positive, negative, others)
+  cases = draw.cases()
   var total = 0.0
   for index, score in cases.scores {
     counts = cases.counts_at(:at_least(score))

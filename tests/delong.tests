@@ -1,6 +1,7 @@
 import cutoffs { Confidence, Estimate, Sweep }
+import ./drawn { Level, TwoScorers }
 import ./examples { ct_ratings, six }
-import ./model { Cases, Level, covariance }
+import ./model { Cases, covariance }
 
 fn estimate(cases: Cases, confidence: Confidence = 0.95) -> Estimate {
   Sweep.new(cases.scores, cases.outcomes).estimate_area(confidence)
@@ -62,13 +63,8 @@ test "one case of an outcome says nothing about its spread" {
 expect Confidence.of(0.0) is none and Confidence.of(1.0) is none and Confidence.of(95.0) is none
 expect Confidence.of(F64.nan()) is none and Confidence.of(1e-300) is not none
 
-test "the variance is what the paper's formulas give" (
-  positives: [Level; 2],
-  negatives: [Level; 2],
-  others: List<(Level, Bool)>,
-) {
-  cases =
-    Cases.of(positives[0], negatives[0], others + [(positives[1], true), (negatives[1], false)])
+test "the variance is what the paper's formulas give" (draw: TwoScorers<Level>) {
+  (cases, _) = draw.cases()
   area = estimate(cases)
   expect area.standard_error.powi(2).is_near(covariance(cases, cases), 1e-14)
   expect 0.0 <= area.low <= area.value <= area.high <= 1.0

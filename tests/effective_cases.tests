@@ -1,6 +1,7 @@
 import cutoffs { Sweep, WeightKind }
+import ./drawn { Heavy, Level, SmallWeight, weighted_cases_of }
 import ./examples { fine_scores, six, trillion }
-import ./model { Cases, Heavy, Level, SmallWeight }
+import ./model
 
 fn worth(sweep: Sweep) -> (F64, F64) {
   cases = sweep.effective_cases()
@@ -68,8 +69,7 @@ test "the worth is what its rule gives, whatever the scores are" (
   positive: Level,
   negative: Level,
 ) {
-  cases = Cases.of(positive, negative, others.map(case => (case.0, case.1)))
-  weights = others.map(case => Int(case.2)) + [2, 3]
+  (cases, weights) = weighted_cases_of(others + [(positive, true, 2), (negative, false, 3)])
   plain = worth(Sweep.new(cases.scores, cases.outcomes))
   repeats = worth(Sweep.weighted(cases.scores, cases.outcomes, weights, :repeats))
   sampled = worth(Sweep.weighted(cases.scores, cases.outcomes, weights, :sampling))

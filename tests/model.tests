@@ -1,26 +1,8 @@
-// Cases for the tests, and slow, obvious answers that call none of the package's code.
+// Slow, obvious answers that call none of the package's code.
 
 import cutoffs { Choice, Costs, Counts, Cutoff, Limits, no_limit }
 
-// There are few of these so that generated cases often tie, and most are awkward.
-pub table Level | score: F64 {
-  lowest        | -F64.infinity()
-  low           | -2.5
-  minus_zero    | -0.0
-  zero          | 0.0
-  one           | 1.0
-  just_over_one | 1.0 + F64.epsilon()
-  huge          | F64.max_value()
-  highest       | F64.infinity()
-}
-
 pub data Cases { scores: List<F64>, outcomes: List<Bool> }
-
-// Makes cases that have both outcomes.
-pub fn Cases.of(positive: Level, negative: Level, others: [(Level, Bool)]) -> Cases {
-  all = others + [(positive, true), (negative, false)]
-  Cases { scores: all.map(case => case.0.score), outcomes: all.map(case => case.1) }
-}
 
 pub fn Cases.counts_at(self, cutoff: Cutoff) -> Counts {
   var hits = 0, misses = 0, false_alarms = 0, correct_rejections = 0
@@ -98,15 +80,6 @@ pub fn Cases.scores_with(self, outcome: Bool) -> List<F64> {
 
   selected
 }
-
-pub type SmallWeight = Int where 0 <= it <= 5
-
-// Twenty of these fit in the total, and they run from 1 to 50 billion.
-pub data Heavy { digits: Digits, shift: Shift }
-pub type Digits = Int where 1 <= it <= 50_000_000_000
-pub type Shift = Int where 0 <= it <= 36
-
-pub fn Heavy.weight(self) -> Int { max(@digits >> @shift, 1) }
 
 pub fn Cases.weights_with(self, outcome: Bool, weights: [Int]) -> List<Int> {
   List.filled_by(weights.size, i => i).filter(i => @outcomes[i] == outcome).map(i => weights[i])

@@ -1,7 +1,8 @@
 import cutoffs { Choice, Costs, Counts, Cutoff, Limits, Places, Sweep, WeightKind, no_limit }
 import random
+import ./drawn { BothOutcomes, Hundredths, SmallWeight, weighted_cases_of }
 import ./examples { dear_misses, fine_scores, six }
-import ./model { Cases, Level, SmallWeight, Tenths, WholeLimits, drop_digits, reads_back }
+import ./model { Tenths, WholeLimits, drop_digits, reads_back }
 
 fn choice(cutoff: Cutoff, counts: [Int; 4], cost: Int) -> Choice {
   [hits, misses, false_alarms, correct_rejections] = counts
@@ -174,7 +175,6 @@ test "so are those where floats get coarser than the decimals, and at the ends o
   }
 }
 
-type Hundredths = Int where -30 <= it <= 30
 type FewPlaces = Int where 0 <= it <= 2
 
 test "the choice is what trying every decimal from the top down gives" (
@@ -188,13 +188,7 @@ test "the choice is what trying every decimal from the top down gives" (
   recall: Tenths,
   max_flagged: u8?,
 ) {
-  all = others + [(positive, true, 1), (negative, false, 1)]
-  given = Cases {
-    scores: all.map(case => F64.from_decimal(case.0, -2)),
-    outcomes: all.map(case => case.1),
-  }
-
-  weights = all.map(case => Int(case.2))
+  (given, weights) = weighted_cases_of(others + [(positive, true, 1), (negative, false, 1)])
   cases = given.written_out(weights)
   decimals = List.filled_by(61, i => Cutoff.at_least(F64.from_decimal(30 - i, -places)))
   costs = Costs { miss, false_alarm }
@@ -208,14 +202,12 @@ test "the choice is what trying every decimal from the top down gives" (
 }
 
 test "awkward scores give a cutoff that reads back, and the usual one if they all do" (
-  positive: Level,
-  negative: Level,
-  others: List<(Level, Bool)>,
+  draw: BothOutcomes,
   places: Places,
   miss: SmallWeight,
   false_alarm: SmallWeight,
 ) {
-  cases = Cases.of(positive, negative, others)
+  cases = draw.cases()
   sweep = Sweep.new(cases.scores, cases.outcomes)
   costs = Costs { miss, false_alarm }
   chosen = sweep.cheapest(costs, places: places) else panic("flagging nothing is permitted")

@@ -1,6 +1,7 @@
 import cutoffs { Cutoff, Problem, Row, Sweep }
+import ./drawn { AnyFloat, BothOutcomes, Level, cases_of }
 import ./examples { six }
-import ./model { Cases, Level }
+import ./model { Cases }
 
 fn summary(row: Row) -> (Cutoff, Int, Int) {
   (row.cutoff, row.counts.hits, row.counts.false_alarms)
@@ -39,16 +40,12 @@ test "a cutoff flags its own score and higher ones" {
   expect not Cutoff.above_all.flags(F64.infinity())
 }
 
-test "the rows match the model's when many scores tie" (
-  positive: Level,
-  negative: Level,
-  others: List<(Level, Bool)>,
-) {
-  expect_true_rows(Cases.of(positive, negative, others))
+test "the rows match the model's when many scores tie" (draw: BothOutcomes) {
+  expect_true_rows(draw.cases())
 }
 
-test "any floats are swept, or refused for the right reason" (all: List<(F64, Bool)>) {
-  cases = Cases { scores: all.map(case => case.0), outcomes: all.map(case => case.1) }
+test "any floats are swept, or refused for the right reason" (all: List<(AnyFloat, Bool)>) {
+  cases = cases_of(all)
   if cases.scores.find_where(score => score != score) is some(index) {
     expect Sweep.new(cases.scores, cases.outcomes) fails :score_is_nan(at) and at == index
   } else if cases.outcomes.all(outcome => not outcome) {
@@ -61,12 +58,10 @@ test "any floats are swept, or refused for the right reason" (all: List<(F64, Bo
 }
 
 test "any cutoff can be looked up, whether or not it's one of the scores" (
-  positive: Level,
-  negative: Level,
-  others: List<(Level, Bool)>,
+  draw: BothOutcomes,
   any_score: F64,
 ) {
-  cases = Cases.of(positive, negative, others)
+  cases = draw.cases()
   sweep = Sweep.new(cases.scores, cases.outcomes)
   expect sweep.counts_at(:above_all) == cases.counts_at(:above_all)
   for score in Level.all.map(level => level.score) + [0.5, F64.nan(), any_score] {

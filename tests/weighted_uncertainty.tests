@@ -1,6 +1,7 @@
 import cutoffs { Comparison, Estimate, Sweep, WeightKind, compare, compare_weighted }
+import ./drawn { Heavy, HeavyTrial, Level, LightTrial, SmallWeight, Trial, weighted_cases_of }
 import ./examples { six, trillion }
-import ./model { Cases, Heavy, Level, SmallWeight, sampling_variance }
+import ./model { sampling_variance }
 
 fn estimate(scores: [F64], outcomes: [Bool], weights: [Int], kind: WeightKind) -> Estimate {
   Sweep.weighted(scores, outcomes, weights, kind).estimate_area()
@@ -43,23 +44,10 @@ test "the largest weights have their standard errors" {
   expect estimate(scores, outcomes, weights, :repeats).standard_error.is_near(2.5e-7, 1e-18)
 }
 
-// Two scorers' scores for up to twenty cases, two or more of each outcome.
-data Trial { first: Cases, second: Cases, weights: List<Int> }
-
-data Draw { four: [(Level, Level, Heavy); 4], others: List<(Level, Level, Bool, Heavy?)> }
-
-fn Draw.trial(self) -> Trial {
-  all = @others.first_items(16).map(case => (case.0, case.1, case.2, case.3?.weight() else 0))
-    + List.filled_by(4, i => (@four[i].0, @four[i].1, i % 2 == 0, @four[i].2.weight()))
-  outcomes = all.map(case => case.2)
-  Trial {
-    first: Cases { scores: all.map(case => case.0.score), outcomes },
-    second: Cases { scores: all.map(case => case.1.score), outcomes },
-    weights: all.map(case => case.3),
-  }
-}
-
-test "no weights give a perfect or a constant scorer any spread" (draw: Draw, kind: WeightKind) {
+test "no weights give a perfect or a constant scorer any spread" (
+  draw: HeavyTrial,
+  kind: WeightKind,
+) {
   Trial { first, weights, .. } = draw.trial()
   expect estimate(first.outcomes.map(outcome => F64(Int(outcome))), first.outcomes, weights, kind)
     == Estimate { value: 1.0, standard_error: 0.0, low: 1.0, high: 1.0 }
@@ -67,7 +55,7 @@ test "no weights give a perfect or a constant scorer any spread" (draw: Draw, ki
     == Estimate { value: 0.5, standard_error: 0.0, low: 0.5, high: 0.5 }
 }
 
-test "a sample's standard error is what its formula gives" (draw: Draw) {
+test "a sample's standard error is what its formula gives" (draw: HeavyTrial) {
   Trial { first, weights, .. } = draw.trial()
   area = estimate(first.scores, first.outcomes, weights, :sampling)
   margin = 1.9599639845400536 * area.standard_error
@@ -78,8 +66,7 @@ test "a sample's standard error is what its formula gives" (draw: Draw) {
 }
 
 test "repeats have the estimate of the cases written out" (all: List<(Level, Bool, SmallWeight)>) {
-  given = Cases { scores: all.map(case => case.0.score), outcomes: all.map(case => case.1) }
-  weights = all.map(case => Int(case.2))
+  (given, weights) = weighted_cases_of(all)
   cases = given.written_out(weights)
   expected = Sweep.new(cases.scores, cases.outcomes).estimate_area() catch problem {
     expect estimate(given.scores, given.outcomes, weights, :repeats) fails e and e == problem
@@ -164,7 +151,10 @@ test "a weighted comparison checks the weights, and the first scorer before the 
   )
 }
 
-test "no weights turn a difference with no spread into a p-value" (draw: Draw, kind: WeightKind) {
+test "no weights turn a difference with no spread into a p-value" (
+  draw: HeavyTrial,
+  kind: WeightKind,
+) {
   Trial { first, weights, .. } = draw.trial()
   perfect = first.outcomes.map(outcome => F64(Int(outcome)))
   lead = compare_weighted(perfect, perfect.map(_ => 0.1), first.outcomes, weights, kind)
@@ -175,7 +165,9 @@ test "no weights turn a difference with no spread into a p-value" (draw: Draw, k
   expect tie.difference.standard_error == 0.0 and tie.z == 0.0 and tie.p_value == 1.0
 }
 
-test "a sample's comparison is what its formula gives, whichever scorer is first" (draw: Draw) {
+test "a sample's comparison is what its formula gives, whichever scorer is first" (
+  draw: HeavyTrial,
+) {
   trial = draw.trial()
   Trial { first, second, weights } = trial
   comparison = trial.compare(:sampling)
@@ -213,16 +205,8 @@ fn expect_alike(actual: Comparison, expected: Comparison) {
   if actual.p_value is some(p) and expected.p_value is some(q) { expect p.is_near(q, 1e-14) }
 }
 
-test "repeats have the comparison of the cases written out" (
-  all: List<(Level, Level, Bool, SmallWeight)>,
-) {
-  outcomes = all.map(case => case.2)
-  trial = Trial {
-    first: Cases { scores: all.map(case => case.0.score), outcomes },
-    second: Cases { scores: all.map(case => case.1.score), outcomes },
-    weights: all.map(case => Int(case.3)),
-  }
-
+test "repeats have the comparison of the cases written out" (draw: LightTrial) {
+  trial = draw.trial()
   first = trial.first.written_out(trial.weights)
   second = trial.second.written_out(trial.weights)
   expected = compare(first.scores, second.scores, first.outcomes, 0.9) catch problem {
@@ -234,7 +218,7 @@ test "repeats have the comparison of the cases written out" (
 }
 
 test "scaling one outcome's sampling weights changes no estimate" (
-  draw: Draw,
+  draw: HeavyTrial,
   outcome: Bool,
   heavy: Heavy,
 ) {
@@ -249,7 +233,7 @@ test "scaling one outcome's sampling weights changes no estimate" (
 }
 
 test "equal sampling weights within each outcome give the unweighted estimates" (
-  draw: Draw,
+  draw: HeavyTrial,
   positive: Heavy,
   negative: Heavy,
 ) {

@@ -1,6 +1,7 @@
 import cutoffs { Area, Costs, Counts, Cutoff, Limits, Problem, Sweep, WeightKind }
+import ./drawn { Level, SmallWeight, weighted_cases_of }
 import ./examples { ct_ratings, dear_misses, six, trillion }
-import ./model { Cases, Level, SmallWeight, WholeLimits }
+import ./model { WholeLimits }
 
 fn sweep_six(weights: [Int], kind: WeightKind) -> Sweep {
   Sweep.weighted(six.scores, six.outcomes, weights, kind)
@@ -90,8 +91,7 @@ test "a sweep's answers are those of the cases written out" (
   false_alarm: SmallWeight,
   max_flagged: u8?,
 ) {
-  given = Cases { scores: all.map(case => case.0.score), outcomes: all.map(case => case.1) }
-  weights = all.map(case => Int(case.2))
+  (given, weights) = weighted_cases_of(all)
   cases = given.written_out(weights)
   expected = Sweep.new(cases.scores, cases.outcomes) catch problem {
     expect Sweep.weighted(given.scores, given.outcomes, weights, kind) fails e and e == problem

@@ -1,26 +1,12 @@
 // Runs every call on millions of shuffled cases whose answers are known in closed form.
-//
-// The scores are 0, 1, 2 and so on, and the odd ones are positive. So the k-th positive case beats
-// k negative ones.
 
 import cutoffs { Area, Costs, EffectiveCases, Limits, Sweep }
-import random
+import ./common { check, is_close, shuffled_cases }
 
 const half = 5_000_000
 
-data Wrong { what: Text }
-
-fn check(what: Str, is_right: Bool) {
-  if not is_right { fail Wrong { what } }
-}
-
-fn is_close(actual: F64, expected: F64) -> Bool { actual.is_near(expected, expected * 1e-12) }
-
 fn main() {
-  var order = List.filled_by(2 * half, i => i), rng = random.new(1)
-  rng.shuffle(edit order)
-  scores = order.map(i => F64(i))
-  outcomes = order.map(i => i % 2 == 1)
+  (scores, outcomes) = shuffled_cases(2 * half)
 
   sweep = Sweep.new(scores, outcomes)
   check("ROC curve", sweep.roc_curve().size == 2 * half + 1)

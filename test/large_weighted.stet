@@ -1,27 +1,14 @@
 // Runs the weighted calls on millions of shuffled cases, whose weights add up to the most allowed.
-//
-// As in large.stet, the scores are 0, 1, 2 and so on, and the odd ones are positive.
 
 import cutoffs { Area, Costs, Limits, Sweep, WeightKind }
-import random
+import ./common { check, is_close, shuffled_cases }
 
 const half = 2_000_000
 const positive_weight = 100_000
 const negative_weight = 400_000
 
-data Wrong { what: Text, kind: WeightKind }
-
-fn is_close(actual: F64, expected: F64) -> Bool { actual.is_near(expected, expected * 1e-12) }
-
-fn check(what: Str, kind: WeightKind, is_right: Bool) {
-  if not is_right { fail Wrong { what, kind } }
-}
-
 fn main() {
-  var order = List.filled_by(2 * half, i => i), rng = random.new(1)
-  rng.shuffle(edit order)
-  scores = order.map(i => F64(i))
-  outcomes = order.map(i => i % 2 == 1)
+  (scores, outcomes) = shuffled_cases(2 * half)
   weights = outcomes.map(outcome => if outcome { positive_weight } else { negative_weight })
   for kind in WeightKind.all {
     check_sweep(Sweep.weighted(scores, outcomes, weights, kind), kind)
@@ -30,36 +17,36 @@ fn main() {
     nearly_alike = scores.map(score => if score == 1.0 { -1.0 } else { score })
     difference = cutoffs.compare_weighted(scores, nearly_alike, outcomes, weights, kind).difference
     error = (F64(half - 1) * shrinkage(kind)).sqrt() / F64(half * half)
-    check("difference", kind, is_close(difference.value, 1.0 / F64(half * half)))
-    check("difference's standard error", kind, is_close(difference.standard_error, error))
+    check("{kind}: difference", is_close(difference.value, 1.0 / F64(half * half)))
+    check("{kind}: difference's standard error", is_close(difference.standard_error, error))
   }
 }
 
 fn check_sweep(sweep: Sweep, kind: WeightKind) {
   totals = sweep.rows[0].counts
-  check("total", kind, totals.positives() + totals.negatives() == cutoffs.max_total_weight)
-  check("ROC curve", kind, sweep.roc_curve().size == 2 * half + 1)
-  check("average precision", kind, sweep.average_precision().is_near(0.2, 1e-5))
+  check("{kind}: total", totals.positives() + totals.negatives() == cutoffs.max_total_weight)
+  check("{kind}: ROC curve", sweep.roc_curve().size == 2 * half + 1)
+  check("{kind}: average precision", sweep.average_precision().is_near(0.2, 1e-5))
 
   pair = i128(positive_weight) * negative_weight
   ordered_pairs = pair * (half * (half + 1) / 2)
   area = Area { ordered_pairs, tied_pairs: 0, pairs: pair * half * half }
-  check("area", kind, sweep.area() == area)
+  check("{kind}: area", sweep.area() == area)
   variance = F64(half * half - 1) / F64(12 * half * half) * shrinkage(kind)
-  check("standard error", kind, is_close(sweep.estimate_area().standard_error, variance.sqrt()))
+  check("{kind}: standard error", is_close(sweep.estimate_area().standard_error, variance.sqrt()))
   worth = sweep.effective_cases()
-  check("positives' worth", kind, worth.positives == F64(seen(positive_weight, kind)))
-  check("negatives' worth", kind, worth.negatives == F64(seen(negative_weight, kind)))
+  check("{kind}: positives' worth", worth.positives == F64(seen(positive_weight, kind)))
+  check("{kind}: negatives' worth", worth.negatives == F64(seen(negative_weight, kind)))
 
   // There's room for 1,000 positive cases, and the 999 negative ones between them.
   limits = Limits { max_flagged: 1000 * (positive_weight + negative_weight) }
   choice = sweep.cheapest(Costs { miss: 5, false_alarm: 1 }, limits)
   cost = 5 * (half - 1000) * positive_weight + 999 * negative_weight
-  check("choice", kind, choice?.cost == cost)
+  check("{kind}: choice", choice?.cost == cost)
 
   // The scores are whole, so they all have few enough places.
   tidy = sweep.cheapest(Costs { miss: 5, false_alarm: 1 }, limits, places: 9)
-  check("choice with places", kind, tidy == choice)
+  check("{kind}: choice with places", tidy == choice)
 }
 
 // How many cases were seen of the outcome whose cases have this weight.

@@ -85,7 +85,7 @@ pub fn Cases.weights_with(self, outcome: Bool, weights: [Int]) -> List<Int> {
   List.filled_by(weights.size, i => i).filter(i => @outcomes[i] == outcome).map(i => weights[i])
 }
 
-// How many cases these sampling weights are worth, by the formula in NOTES.md.
+// How many cases these sampling weights are worth, by the formula in README.md.
 pub fn worth(weights: [Int]) -> F64 {
   var squares = 0.0
   for weight in weights { squares += F64(weight).powi(2) }

@@ -13,22 +13,29 @@ must terminate
 import math
 import sorted/numbers
 
+// The sweep, and what's read straight from its rows.
 part src/cases
 part src/counts
 part src/sweep
 part src/weights
-part src/written_out
 part src/curves
 part src/area
+part src/effective_cases
+
+// The cheapest cutoff.
 part src/places
 part src/choice
-part src/choice_spec
+
+// The uncertainty, and the comparison of two scorers.
 part src/normal
 part src/placements
 part src/variance
 part src/delong
 part src/comparison
+
+// These are only for claims and proofs.
+part src/floats
+part src/written_out
+part src/choice_spec
 part src/variance_spec
 part src/weighted_variance_spec
-part src/effective_cases
-part src/floats

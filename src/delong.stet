@@ -43,7 +43,7 @@ pub fn Sweep.estimate_area(self, confidence: Confidence = 0.95) -> Estimate fail
   Estimate.around(area.value(), error, confidence, lowest: 0.0)
 }
 
-// Counts the cases that were really seen. A repeat was, and what a sampled case stands for wasn't.
+// Counts the cases that were really seen. That's every repeat, but each sampled case only once.
 fn Sweep.cases_seen(self) -> Tally {
   sample = @sample else return @totals()
   Tally { positives: sample.positives.size, negatives: sample.negatives.size }

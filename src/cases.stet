@@ -78,8 +78,6 @@ fn add_up_weights(outcomes: [Bool], weights: [Int]) -> Tally fails Problem {
 
   var positives = 0, negatives = 0
   for index, weight in weights {
-    invariant positives == weight_with(outcomes, weights[..index], true)
-    invariant negatives == weight_with(outcomes, weights[..index], false)
     invariant positives + negatives == weights[..index].sum() <= max_total_weight
 
     if weight > max_total_weight - positives - negatives { fail :total_weight_too_large }

@@ -82,8 +82,10 @@ fn Sweep.error_from_sample(self, sample: Sample, halves: Halves) -> F64 {
 
   of_positives = @placements(sample.positives.map(case => case.score), true)
   of_negatives = @placements(sample.negatives.map(case => case.score), false)
+
+  // Each outcome weighs what the rows say, so its total fits in a Size.
   prove weight_of(sample.positives) == @totals().positives
-  prove weight_of(sample.negatives) == @totals().negatives
+    and weight_of(sample.negatives) == @totals().negatives
   prove of_positives == placements_of(sample.positives, true, @positives, @negatives)
   prove of_negatives == placements_of(sample.negatives, false, @positives, @negatives)
   standard_error(
